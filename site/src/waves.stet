@@ -1,0 +1,96 @@
+// The three waves that move a point round the loop, and the settings at which it meets itself.
+import math { tau }
+import ./space { Point }
+
+// A wave of frequency 1 can never tie a knot, so the dials start at 2.
+pub const lowest_frequency = 2
+pub const highest_frequency = 9
+
+pub type Frequency = Int where lowest_frequency <= it <= highest_frequency
+pub type Phase = Int where 0 <= it < 360
+
+// A wave swings back and forth `frequency` times in a lap, and has a head start of `phase` degrees.
+pub data Wave { frequency: Frequency, phase: Phase }
+
+pub data Setting { width: Wave, height: Wave, depth: Wave }
+
+pub table Axis | label: Str {
+  width        | "Width"
+  height       | "Height"
+  depth        | "Depth"
+}
+
+// The phase that any number of degrees comes to.
+pub fn phase_of(degrees: Int) -> Phase { degrees.floor_mod(360) }
+
+// Where the wave is, from -1 to 1, when this fraction of a lap has gone by.
+pub fn Wave.at(self, laps: F64) -> F64 {
+  (tau * F64(@frequency) * laps + F64(@phase).to_radians()).cos()
+}
+
+pub fn Setting.point_at(self, laps: F64) -> Point {
+  Point { x: @width.at(laps), y: @height.at(laps), z: @depth.at(laps) }
+}
+
+pub fn Setting.wave(self, axis: Axis) -> Wave {
+  match axis {
+    :width => @width
+    :height => @height
+    :depth => @depth
+  }
+}
+
+pub fn Setting.with_wave(self, axis: Axis, wave: Wave) -> Setting {
+  claim every other: Axis {
+    result.wave(other) == if other == axis { wave } else { @wave(other) }
+  }
+
+  match axis {
+    :width => Setting { ..self, width: wave }
+    :height => Setting { ..self, height: wave }
+    :depth => Setting { ..self, depth: wave }
+  }
+}
+
+// Why a string runs right through itself, and so is no knot at all.
+pub type Touch =
+  // These two frequencies have a common factor, which no phase can mend.
+  | shared_factor(first: Axis, second: Axis, factor: Int)
+  // These two waves turn back at the same instant.
+  | in_step(first: Axis, second: Axis)
+
+const pairs: List<(Axis, Axis)> = [(:width, :height), (:width, :depth), (:height, :depth)]
+
+// These are the only two ways for such a curve to meet itself (Bogle, Hearst, Jones and Stoilov,
+// "Lissajous knots", 1994). Both are questions about whole numbers, so nothing here is rounded.
+pub fn Setting.touch(self) -> Touch? {
+  for (first, second) in pairs {
+    factor = @wave(first).frequency.gcd(@wave(second).frequency)
+    if factor > 1 { return :shared_factor(first, second, factor) }
+  }
+
+  for (first, second) in pairs {
+    if are_in_step(@wave(first), @wave(second)) { return :in_step(first, second) }
+  }
+
+  none
+}
+
+fn are_in_step(first: Wave, second: Wave) -> Bool {
+  (first.frequency * second.phase - second.frequency * first.phase) % 180 == 0
+}
+
+// The phases of one wave, in degrees, at which it's in step with another. They needn't be whole.
+// As that wave's dial is turned, the knot can change only at these.
+pub fn Setting.passing_phases(self, axis: Axis) -> List<F64> {
+  own = @wave(axis)
+  var phases = List<F64>()
+  for other in Axis.all.filter(other => other != axis).map(other => @wave(other)) {
+    for half_turns in 0..2 * other.frequency {
+      degrees = F64(own.frequency * other.phase + 180 * half_turns) / F64(other.frequency)
+      phases.push(degrees.floor_mod(360.0))
+    }
+  }
+
+  phases.sorted()
+}
