@@ -1,4 +1,5 @@
 // Settings that several files' tests share.
+import random
 import ./waves { Frequency, Phase, Setting, Wave }
 
 pub fn setting_of(
@@ -18,3 +19,24 @@ pub fn three_twist() -> Setting { setting_of((3, 2, 7), (40, 11, 0)) }
 pub fn stevedore() -> Setting { setting_of((3, 2, 5), (86, 11, 0)) }
 pub fn square_knot() -> Setting { setting_of((3, 5, 7), (40, 57, 0)) }
 pub fn knot_8_21() -> Setting { setting_of((3, 4, 7), (6, 40, 0)) }
+
+// The frequencies that have no common factors, in every order. Most others just touch themselves.
+pub fn coprime_frequencies() -> List<(Frequency, Frequency, Frequency)> {
+  var triples = List<(Frequency, Frequency, Frequency)>()
+  for a in 2..=9 {
+    for b in 2..=9 {
+      for c in 2..=9 {
+        if a.gcd(b) == 1 and a.gcd(c) == 1 and b.gcd(c) == 1 { triples.push((a, b, c)) }
+      }
+    }
+  }
+
+  triples
+}
+
+// Turns a generated seed into a setting that's usually a knot.
+pub fn likely_knot(seed: u32) -> Setting {
+  var rng = random.new(seed)
+  frequencies = rng.choice(coprime_frequencies()) else panic("there are no frequencies")
+  setting_of(frequencies, (rng.below(360), rng.below(360), rng.below(360)))
+}
