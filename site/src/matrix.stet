@@ -35,26 +35,44 @@ fn clear_column(edit rows: List<List<Int>>, column: Int) -> Int {
   claim 0 <= result < rows.size
   claim every i, row in rows { i == result or row[column] == 0 }
 
-  var pivot = 0
-  for other in 1..rows.size {
+  loop {
     invariant is_wide_enough(rows) and rows.size == old rows.size
     invariant determinant(rows) == determinant(old rows)
-    invariant 0 <= pivot < other
-    invariant every i in 0..other { i == pivot or rows[i][column] == 0 }
 
-    var rest = other
-    while rows[rest][column] != 0 {
+    pivot = smallest_in(rows, column)
+    if is_alone_in(rows, pivot, column) { return pivot }
+    for other in 0..rows.size {
       invariant is_wide_enough(rows) and rows.size == old rows.size
       invariant determinant(rows) == determinant(old rows)
-      invariant 0 <= pivot <= other and 0 <= rest <= other and pivot != rest
-      invariant every i in 0..=other { i == pivot or i == rest or rows[i][column] == 0 }
 
-      add_multiple(edit rows, pivot, rest, -(rows[pivot][column] / rows[rest][column]))
-      (pivot, rest) = (rest, pivot)
+      if other != pivot and rows[other][column] != 0 {
+        add_multiple(edit rows, other, pivot, -(rows[other][column] / rows[pivot][column]))
+      }
     }
   }
+}
 
-  pivot
+// The row whose entry is nearest to 0 without being 0, if there's one. With other pivots the
+// entries grow until they overflow, even though the determinant is small.
+fn smallest_in(rows: [List<Int>], column: Int) -> Int {
+  require not rows.is_empty()
+  claim 0 <= result < rows.size
+
+  var best = 0
+  for i, row in rows {
+    (entry, least) = (row[column].abs(), rows[best][column].abs())
+    if entry != 0 and (least == 0 or entry < least) { best = i }
+  }
+
+  best
+}
+
+fn is_alone_in(rows: [List<Int>], pivot: Int, column: Int) -> Bool {
+  for i, row in rows {
+    if i != pivot and row[column] != 0 { return false }
+  }
+
+  true
 }
 
 // Adds `factor` times the source row to the target row.

@@ -18,7 +18,6 @@ pub fn setting_of(
 pub fn three_twist() -> Setting { setting_of((3, 2, 7), (40, 11, 0)) }
 pub fn stevedore() -> Setting { setting_of((3, 2, 5), (86, 11, 0)) }
 pub fn square_knot() -> Setting { setting_of((3, 5, 7), (40, 57, 0)) }
-pub fn knot_8_21() -> Setting { setting_of((3, 4, 7), (6, 40, 0)) }
 
 // The frequencies that have no common factors, in every order. Most others just touch themselves.
 pub fn coprime_frequencies() -> List<(Frequency, Frequency, Frequency)> {
