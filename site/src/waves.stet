@@ -32,6 +32,11 @@ pub fn Setting.point_at(self, laps: F64) -> Point {
   Point { x: @width.at(laps), y: @height.at(laps), z: @depth.at(laps) }
 }
 
+// The point never moves faster than this, in units a lap.
+pub fn Setting.top_speed(self) -> F64 {
+  tau * F64(Axis.all.sum(axis => Int(@wave(axis).frequency).pow(2))).sqrt()
+}
+
 pub fn Setting.wave(self, axis: Axis) -> Wave {
   match axis {
     :width => @width
