@@ -1,5 +1,6 @@
 // Settings that several files' tests share.
 import random
+import ./knot { Knot }
 import ./waves { Frequency, Phase, Setting, Wave }
 
 pub fn setting_of(
@@ -39,3 +40,8 @@ pub fn likely_knot(seed: u32) -> Setting {
   frequencies = rng.choice(coprime_frequencies()) else panic("there are no frequencies")
   setting_of(frequencies, (rng.below(360), rng.below(360), rng.below(360)))
 }
+
+pub fn tied(setting: Setting) -> Knot { knot.tie(setting) else panic("the sample touches itself") }
+
+// Its determinant is 1,025, and its string passes within 10 mm of itself.
+pub fn near_miss() -> Setting { setting_of((5, 6, 7), (13, 50, 0)) }
