@@ -1,11 +1,12 @@
 // The three sides from which the ornament can be read. Each shows other crossings of the same knot.
+import ./space { Turn }
 import ./waves { Setting, Wave, phase_of }
 
-// Yaw and pitch are the turns, in degrees, that bring a side round to face the viewer.
-pub table Side | label: Str | yaw: F64 | pitch: F64 {
-  front        | "Front"    | 0.0      | 0.0
-  side         | "Side"     | 90.0     | 0.0
-  top          | "Top"      | 0.0      | 90.0
+// A side's turn brings it round to face the viewer.
+pub table Side | label: Str | turn: Turn {
+  front        | "Front"    | Turn { yaw: 0.0, pitch: 0.0 }
+  side         | "Side"     | Turn { yaw: 90.0, pitch: 0.0 }
+  top          | "Top"      | Turn { yaw: 0.0, pitch: 90.0 }
 }
 
 // The setting that looks from the front just as this one does from that side.
@@ -18,3 +19,8 @@ pub fn seen_from(setting: Setting, side: Side) -> Setting {
 }
 
 fn flipped(wave: Wave) -> Wave { Wave { ..wave, phase: phase_of(wave.phase + 180) } }
+
+test "the setting that's read is the one that's drawn" (setting: Setting, side: Side) {
+  drawn = side.turn.apply([setting.point_at(0.137)])[0]
+  expect drawn.distance_to(seen_from(setting, side).point_at(0.137)) < 1e-9
+}
