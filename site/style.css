@@ -45,3 +45,6 @@ h1, h2, h3 { font-weight: 500 }
 @media (max-width: 52rem) {
   .workshop { grid-template-columns: minmax(0, 1fr); gap: 1rem }
 }
+
+.controls { display: grid; gap: 0.875rem }
+.hint { color: var(--soft); font-size: 0.85rem }

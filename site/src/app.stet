@@ -1,3 +1,4 @@
+import ./dials { Dials }
 import ./stage { Stage }
 
 view Page() {
@@ -10,6 +11,9 @@ view Page() {
     </header>
     <section class="workshop" aria-label="Workshop">
       <Stage/>
+      <div class="controls">
+        <Dials/>
+      </div>
     </section>
   </main>
 }

@@ -85,6 +85,11 @@ fn are_in_step(first: Wave, second: Wave) -> Bool {
   (first.frequency * second.phase - second.frequency * first.phase) % 180 == 0
 }
 
+// Whether this frequency for one wave would have a factor in common with another wave's.
+pub fn Setting.clashes(self, axis: Axis, frequency: Frequency) -> Bool {
+  Axis.all.any(other => other != axis and @wave(other).frequency.gcd(frequency) > 1)
+}
+
 // The phases of one wave, in degrees, at which it's in step with another. They needn't be whole.
 // As that wave's dial is turned, the knot can change only at these.
 pub fn Setting.passing_phases(self, axis: Axis) -> List<F64> {

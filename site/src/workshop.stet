@@ -1,10 +1,18 @@
 // The state of the dials.
-import ./waves { Setting, Wave }
+import ./knot
+import ./watch { Watch }
+import ./waves { Axis, Setting, Wave }
 
 const first_setting = Setting {
-  width: Wave { frequency: 3, phase: 40 },
-  height: Wave { frequency: 2, phase: 11 },
-  depth: Wave { frequency: 7, phase: 0 },
+  width: Wave { frequency: 3, phase: 0 },
+  height: Wave { frequency: 4, phase: 30 },
+  depth: Wave { frequency: 7, phase: 75 },
 }
 
-pub var setting = first_setting
+pub var watch = Watch(knot.tie(first_setting) else panic("the first setting touches itself"))
+
+pub live setting = @watch.setting
+
+pub fn set_wave(axis: Axis, wave: Wave, is_same_gesture: Bool = false) {
+  @watch.move_to(@setting.with_wave(axis, wave), is_same_gesture: is_same_gesture)
+}

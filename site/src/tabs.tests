@@ -1,0 +1,21 @@
+// Steps that the page's tests share.
+import test_tabs { BrowserTab, open_blank_tab }
+
+// With reduced motion the stage is painted only when it changes, which keeps the tests quick.
+pub fn open_still(address: Str = "/") -> BrowserTab {
+  tab = open_blank_tab()
+  tab.set_reduced_motion(true)
+  tab.visit(address)
+  tab
+}
+
+// Moves the pointer to a dial's ring, at this many degrees clockwise from the top.
+pub fn point_on_ring(tab: BrowserTab, dial: Str, degrees: F64) {
+  tab.point_at(dial, 50.0 * degrees.to_radians().sin(), -50.0 * degrees.to_radians().cos())
+}
+
+pub fn click_on_ring(tab: BrowserTab, dial: Str, degrees: F64) {
+  point_on_ring(tab, dial, degrees)
+  tab.pointer_down()
+  tab.pointer_up()
+}

@@ -1,0 +1,49 @@
+// Follows the dials, and notices when the knot has changed.
+import ./knot { Knot, Verdict }
+import ./waves { Setting }
+
+pub type Watch {
+  pub readonly setting: Setting,
+  // The latest setting that was a knot. While the string touches itself, this is the one before.
+  pub readonly latest: Knot,
+  // How that knot compares with the one that it replaced. It's none until a dial has moved.
+  pub readonly verdict: Verdict? = none,
+}
+  claim @setting.touch() is not none or @latest.setting == @setting
+  // A change is never announced between equal determinants.
+  claim if @verdict is some(:different(from, to)) { from != to and to == @latest.determinant }
+  claim if @verdict is some(:undecided(shared)) { shared == @latest.determinant }
+
+pub fn Watch.new(first: Knot) -> Watch { Watch { setting: first.setting, latest: first } }
+
+// The knot that's on the dials, or none if the string touches itself.
+pub fn Watch.knot(self) -> Knot? {
+  claim (result is none) == (@setting.touch() is not none)
+  claim if result is some(shown) { shown.setting == @setting }
+
+  if @setting.touch() is none { @latest } else { none }
+}
+
+// News of a change lasts to the end of the gesture that made it, or the next degree of a drag would
+// wipe it before it could be read.
+pub fn Watch.move_to(edit self, setting: Setting, is_same_gesture: Bool = false) {
+  spec before = old @latest.determinant
+  claim @setting == setting
+
+  // Every change of determinant is announced, and no other move is announced as one.
+  claim if @latest.determinant != before {
+    @verdict == some(:different(before, @latest.determinant))
+  }
+
+  claim if @latest.determinant == before {
+    @verdict == old @verdict or @verdict == some(:undecided(before))
+  }
+
+  if setting == @setting { return }
+  @setting = setting
+  next = knot.tie(setting) else return
+  verdict = knot.compare(@latest, next)
+  is_still_news = is_same_gesture and @verdict is some(:different(_, _))
+  if verdict is :different(_, _) or not is_still_news { @verdict = verdict }
+  @latest = next
+}
