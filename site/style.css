@@ -10,6 +10,7 @@
   --panel: #0f1930;
   --line: #26345a;
   --gold: #f3c877;
+  --alarm: #ff8a80;
   --soft: #a9b5d1;
 }
 

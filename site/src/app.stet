@@ -1,4 +1,5 @@
 import ./dials { Dials }
+import ./readout { Readout }
 import ./stage { Stage }
 
 view Page() {
@@ -13,6 +14,7 @@ view Page() {
       <Stage/>
       <div class="controls">
         <Dials/>
+        <Readout/>
       </div>
     </section>
   </main>

@@ -6,7 +6,19 @@ import ./waves { Setting }
 // How long a glide takes to cover about two thirds of the way.
 const glide_seconds = 0.09
 
-pub data Scene { points: List<Point>, bulb_count: Int, turn: Turn }
+// How long the bulbs' flare takes to die down.
+const flare_seconds = 0.9
+
+pub data Scene {
+  points: List<Point>,
+  bulb_count: Int,
+  turn: Turn,
+  // Where the string touches itself, or nearly does.
+  danger: Point? = none,
+  // The bulbs flare up, from 0 to 1, whenever the determinant changes.
+  determinant: Int = 1,
+  flare: F64 = 0.0,
+}
 
 pub fn Scene.new(setting: Setting, turn: Turn) -> Scene {
   Scene { points: strand.path(setting), bulb_count: strand.bulb_count(setting), turn }
@@ -22,8 +34,15 @@ pub fn Scene.glide(edit self, goal: Scene, seconds: F64) {
   }
 
   @turn += (goal.turn - @turn) * fraction
-  @bulb_count = goal.bulb_count
-  if stray < 0.004 { self = goal }
+  if stray < 0.004 { (@points, @turn) = (goal.points, goal.turn) }
+
+  @flare = if goal.determinant == @determinant {
+    max(@flare - seconds / flare_seconds, 0.0)
+  } else {
+    1.0
+  }
+
+  (@bulb_count, @danger, @determinant) = (goal.bulb_count, goal.danger, goal.determinant)
 }
 
 pub fn Scene.strand(self) -> Strand { Strand(@points, @bulb_count, @turn) }

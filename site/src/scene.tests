@@ -8,3 +8,14 @@ test "a glide takes a moment, and then arrives exactly" {
   for _ in 0..60 { scene.glide(goal, 0.016) }
   expect scene == goal
 }
+
+test "the bulbs flare when the determinant changes, and only then" {
+  var scene = Scene(three_twist(), Turn { yaw: 0.0, pitch: 0.0 })
+  goal = Scene(stevedore(), scene.turn)
+  scene.glide(goal, 0.016)
+  expect scene.flare == 0.0
+  scene.glide(Scene { ..goal, determinant: 9 }, 0.016)
+  expect scene.flare == 1.0
+  scene.glide(Scene { ..goal, determinant: 9 }, 1.0)
+  expect scene.flare == 0.0
+}

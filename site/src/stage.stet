@@ -12,7 +12,11 @@ const degrees_across = 180.0
 var turn = Turn { yaw: 2.0, pitch: 2.0 }
 var pointers = gestures.Pointers.new()
 
-live goal = Scene(workshop.setting, @turn)
+live goal = Scene {
+  ..Scene(workshop.setting, @turn),
+  danger: if workshop.is_too_close { workshop.pass.place } else { none },
+  determinant: workshop.watch.latest.determinant,
+}
 
 // The motion is given as shares of the picture's width.
 fn turn_by(right: F64, down: F64) {

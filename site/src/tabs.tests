@@ -1,5 +1,5 @@
 // Steps that the page's tests share.
-import test_tabs { BrowserTab, open_blank_tab }
+import test_tabs { BrowserTab, css, open_blank_tab }
 
 // With reduced motion the stage is painted only when it changes, which keeps the tests quick.
 pub fn open_still(address: Str = "/") -> BrowserTab {
@@ -19,3 +19,8 @@ pub fn click_on_ring(tab: BrowserTab, dial: Str, degrees: F64) {
   tab.pointer_down()
   tab.pointer_up()
 }
+
+// The determinant, the number of crossings and the closest gap.
+pub fn figures(tab: BrowserTab) -> List<Text> { tab.texts(css(".readout dd")) }
+
+pub fn headline(tab: BrowserTab) -> Text { tab.texts(css("#verdict strong")).join("") }

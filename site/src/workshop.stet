@@ -1,4 +1,6 @@
 // The state of the dials.
+import ./clearance
+import ./crossings
 import ./knot
 import ./watch { Watch }
 import ./waves { Axis, Setting, Wave }
@@ -12,6 +14,10 @@ const first_setting = Setting {
 pub var watch = Watch(knot.tie(first_setting) else panic("the first setting touches itself"))
 
 pub live setting = @watch.setting
+pub live current = @watch.knot()
+pub live crossing_list = crossings.find(@setting)
+pub live pass = @current?.pass else clearance.closest_pass(@setting)
+pub live is_too_close = @current?.nearly_touches() else true
 
 pub fn set_wave(axis: Axis, wave: Wave, is_same_gesture: Bool = false) {
   @watch.move_to(@setting.with_wave(axis, wave), is_same_gesture: is_same_gesture)

@@ -2,12 +2,13 @@
 import browser
 import ../scene { Scene }
 import ./lights { Look }
-import ./pen { Frame, Spot, glow, rgb }
+import ./pen { Frame, Spot, circle, glow, rgb, stroke, white }
 
 // The canvas is square, and has enough pixels for a sharp screen.
 pub const size = 1200.0
 
 const center = Spot { x: size / 2.0, y: size / 2.0 }
+const alarm = rgb(0xff3b30)
 const night = rgb(0x0a1224)
 
 pub fn paint(pen: CanvasRenderingContext2D, scene: Scene, seconds: F64) {
@@ -15,7 +16,21 @@ pub fn paint(pen: CanvasRenderingContext2D, scene: Scene, seconds: F64) {
   pen.fill_rect(0, 0, size, size)
   strand = scene.strand()
   frame = Frame { center, scale: 0.42 * size / strand.half_width() }
-  look = Look { colors: lights.festive, shadow: night, bulb_radius: 12.0, seconds }
+  look = Look {
+    colors: lights.festive,
+    shadow: night,
+    bulb_radius: 12.0,
+    seconds,
+    flare: scene.flare,
+  }
+
   lights.paint(pen, strand, frame, look)
   glow(pen, center, 0.75 * size, rgb(0x3a4f9a), 0.22)
+  if scene.danger is some(place) { paint_warning(pen, frame.spot(scene.turn.apply([place])[0])) }
+}
+
+fn paint_warning(pen: CanvasRenderingContext2D, spot: Spot) {
+  glow(pen, spot, 130.0, alarm, 0.6)
+  circle(pen, spot, 46.0)
+  stroke(pen, 6.0, alarm.toward(white, 0.25).css())
 }
