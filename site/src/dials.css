@@ -24,6 +24,7 @@ svg {
   max-width: 10rem;
   margin-inline: auto;
   border-radius: 50%;
+  outline-offset: -2px;
   cursor: pointer;
   touch-action: none;
   user-select: none;

@@ -55,7 +55,7 @@ view Comparison(verdict: Verdict?) {
     </News>
     some(:undecided(shared)) => <News
       kind="quiet"
-      icon={icons.equal}
+      icon={icons.circle_question_mark}
       title="The determinant is still {shared.with_commas()}."
     >
       if shared == 1 {

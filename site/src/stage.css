@@ -9,3 +9,12 @@ canvas {
 }
 
 canvas:active { cursor: grabbing }
+
+.views {
+  display: flex;
+  flex-wrap: wrap;
+  align-items: center;
+  justify-content: space-between;
+  gap: 0.375rem 1rem;
+  margin-top: 0.625rem;
+}

@@ -1,16 +1,23 @@
-// The large picture of the ornament, which can be turned by hand.
+// The large picture of the ornament, which can be turned by hand or laid flat.
 import browser
 import extra/gestures
+import ./diagram
+import ./flat { Flat }
 import ./paint/stage as picture
 import ./scene { Scene, sway }
+import ./sides { Side }
 import ./space { Turn }
 import ./workshop
 
 // Dragging right across the picture turns the ornament this many degrees.
 const degrees_across = 180.0
 
-var turn = Turn { yaw: 2.0, pitch: 2.0 }
+const first_turn = Turn { yaw: 2.0, pitch: 2.0 }
+
+var free_turn = first_turn
 var pointers = gestures.Pointers.new()
+
+live turn = workshop.side?.turn else @free_turn
 
 live goal = Scene {
   ..Scene(workshop.setting, @turn),
@@ -18,12 +25,25 @@ live goal = Scene {
   determinant: workshop.watch.latest.determinant,
 }
 
-// The motion is given as shares of the picture's width.
+live flat: Flat? = if workshop.side is not none and workshop.crossing_list is some(found) {
+  Flat(workshop.facing, found)
+} else {
+  none
+}
+
+// The motion is given as shares of the picture's width. It lifts a flat diagram back into space.
 fn turn_by(right: F64, down: F64) {
-  @turn = Turn {
+  @free_turn = Turn {
     yaw: @turn.yaw - right * degrees_across,
     pitch: (@turn.pitch + down * degrees_across).clamp(-90.0, 90.0),
   }
+
+  workshop.read_from(none)
+}
+
+fn show_lights() {
+  @free_turn = first_turn
+  workshop.read_from(none)
 }
 
 fn drag(event: PointerEvent) {
@@ -45,22 +65,39 @@ fn press_key(event: KeyEvent) {
 
 fn animate(canvas: HTMLCanvasElement) {
   pen = canvas.get_context("2d") else return
-  var scene = @goal, painted: Scene? = none
+  var scene = @goal, painted: (Scene, Bool)? = none
   var last_frame = await Window.next_frame()
   loop {
     now = await Window.next_frame()
-    is_still = Window.matches_media("(prefers-reduced-motion: reduce)")
-    seconds = if is_still { 0.0 } else { now / 1000.0 }
-    if is_still {
-      scene = @goal
-    } else {
-      scene.glide(Scene { ..@goal, turn: @turn + sway(seconds) }, (now - last_frame) / 1000.0)
-    }
-
+    is_lively = @flat is none and not prefers_stillness()
+    advance(edit scene, now / 1000.0, (now - last_frame) / 1000.0)
     last_frame = now
-    if is_still and painted == scene { continue }
-    picture.paint(pen, scene, seconds)
-    painted = scene
+
+    // The diagram takes over once the ornament has swung round to face the viewer.
+    is_flat = @flat is not none and scene.turn == @turn
+    if not is_lively and painted == (scene, is_flat) { continue }
+    picture.paint(
+      pen,
+      scene,
+      if is_flat { @flat } else { none },
+      if is_lively { now / 1000.0 } else { 0.0 },
+    )
+    painted = (scene, is_flat)
+  }
+}
+
+fn prefers_stillness() -> Bool { Window.matches_media("(prefers-reduced-motion: reduce)") }
+
+fn advance(edit scene: Scene, seconds: F64, elapsed: F64) {
+  if prefers_stillness() {
+    scene = @goal
+  } else if workshop.side is none {
+    scene.glide(Scene { ..@goal, turn: @turn + sway(seconds) }, elapsed)
+  } else if scene.turn == @turn {
+    // A diagram is exact, so it doesn't glide.
+    scene = @goal
+  } else {
+    scene.glide(@goal, elapsed)
   }
 }
 
@@ -80,5 +117,23 @@ pub view Stage() {
       on.keydown={press_key(event)}
       on.mount={await animate(element)}
     ></canvas>
+    <div class="views">
+      <div class="segmented" role="group" aria-label="View">
+        <button aria-pressed={workshop.side is none} on.click={show_lights()}>"Lights"</button>
+        for side in Side.all {
+          <button aria-pressed={workshop.side == side} on.click={workshop.read_from(side)}>
+            {side.label}
+          </button>
+        }
+      </div>
+      <p class="hint" id="caption">{caption()}</p>
+    </div>
   </div>
+}
+
+// Each side's determinant is computed from its own crossings, so that they can be seen to agree.
+fn caption() -> Text {
+  chosen = workshop.side else return "Drag to turn it, or choose a side to see its crossings."
+  found = workshop.crossing_list else return "The string touches itself inside the red ring."
+  "From the {chosen.name}, {found.size} crossings give the determinant {diagram.determinant(found).with_commas()}."
 }

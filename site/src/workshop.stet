@@ -2,6 +2,7 @@
 import ./clearance
 import ./crossings
 import ./knot
+import ./sides { Side, seen_from }
 import ./watch { Watch }
 import ./waves { Axis, Setting, Wave }
 
@@ -13,11 +14,17 @@ const first_setting = Setting {
 
 pub var watch = Watch(knot.tie(first_setting) else panic("the first setting touches itself"))
 
+// The side from which the knot is shown as a flat diagram, or none for the lights.
+pub var side: Side? = none
+
 pub live setting = @watch.setting
 pub live current = @watch.knot()
-pub live crossing_list = crossings.find(@setting)
+pub live facing = seen_from(@setting, @side else :front)
+pub live crossing_list = crossings.find(@facing)
 pub live pass = @current?.pass else clearance.closest_pass(@setting)
 pub live is_too_close = @current?.nearly_touches() else true
+
+pub fn read_from(chosen: Side?) { @side = chosen }
 
 pub fn set_wave(axis: Axis, wave: Wave, is_same_gesture: Bool = false) {
   @watch.move_to(@setting.with_wave(axis, wave), is_same_gesture: is_same_gesture)

@@ -1,6 +1,8 @@
 // Paints the large picture of the ornament that's on the dials.
 import browser
+import ../flat { Flat }
 import ../scene { Scene }
+import ./arcs
 import ./lights { Look }
 import ./pen { Frame, Spot, circle, glow, rgb, stroke, white }
 
@@ -11,20 +13,26 @@ const center = Spot { x: size / 2.0, y: size / 2.0 }
 const alarm = rgb(0xff3b30)
 const night = rgb(0x0a1224)
 
-pub fn paint(pen: CanvasRenderingContext2D, scene: Scene, seconds: F64) {
+// This paints the flat diagram if it's given one, and otherwise the string of bulbs.
+pub fn paint(pen: CanvasRenderingContext2D, scene: Scene, flat: Flat?, seconds: F64) {
   pen.fill_style = night.css()
   pen.fill_rect(0, 0, size, size)
   strand = scene.strand()
   frame = Frame { center, scale: 0.42 * size / strand.half_width() }
-  look = Look {
-    colors: lights.festive,
-    shadow: night,
-    bulb_radius: 12.0,
-    seconds,
-    flare: scene.flare,
+  if flat is some(diagram) {
+    arcs.paint(pen, diagram, frame, lights.festive)
+  } else {
+    look = Look {
+      colors: lights.festive,
+      shadow: night,
+      bulb_radius: 12.0,
+      seconds,
+      flare: scene.flare,
+    }
+
+    lights.paint(pen, strand, frame, look)
   }
 
-  lights.paint(pen, strand, frame, look)
   glow(pen, center, 0.75 * size, rgb(0x3a4f9a), 0.22)
   if scene.danger is some(place) { paint_warning(pen, frame.spot(scene.turn.apply([place])[0])) }
 }

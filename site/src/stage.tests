@@ -1,0 +1,69 @@
+import test_tabs { BrowserTab, css, open_tab, wait }
+import ./clearance
+import ./samples { setting_of }
+import ./space { Point }
+import ./tabs { click_on_ring, figures, open_still }
+
+with test_tabs
+
+const stage = "The string of lights"
+
+// How bright the picture is, from 0 to 765, at a point of an ornament that faces the viewer.
+fn brightness(tab: BrowserTab, point: Point) -> Int {
+  size = tab.bounding_box(stage).width
+  color = tab.color_at(stage, size * (0.5 + 0.42 * point.x), size * (0.5 - 0.42 * point.y))
+  color.r + color.g + color.b
+}
+
+test "each side has its own crossings, and they all give one determinant" {
+  tab = open_still()
+  tab.click("Side")
+  expect tab.texts(css("#caption")) == ["From the side, 45 crossings give the determinant 65."]
+  expect figures(tab) == ["65", "45", "71 mm"]
+  tab.click("Top")
+  expect tab.texts(css("#caption")) == ["From the top, 32 crossings give the determinant 65."]
+  tab.click("Front")
+  expect tab.texts(css("#caption")) == ["From the front, 17 crossings give the determinant 65."]
+}
+
+test "the diagram is drawn along the waves, and follows the dials" {
+  tab = open_tab("/")
+  tab.set_frame_rate(5)
+  tab.click("Front")
+  wait(2s)
+  center = Point { x: 0.0, y: 0.0, z: 0.0 }
+  expect brightness(tab, center) > 400
+
+  tab.click("Width frequency 5")
+  wait(500ms)
+
+  setting = setting_of((5, 4, 7), (0, 30, 75))
+  for lap in [0.0, 0.3, 0.71] { expect brightness(tab, setting.point_at(lap)) > 400 }
+  expect brightness(tab, center) < 200
+}
+
+test "a red ring marks the place where the string nearly touches itself" {
+  tab = open_still()
+  tab.click("Front")
+  click_on_ring(tab, "Depth phase", 55.0)
+  wait(50ms)
+  place = clearance.closest_pass(setting_of((3, 4, 7), (0, 30, 55))).place
+  size = tab.bounding_box(stage).width
+  color = tab.color_at(
+    stage,
+    size * (0.5 + 0.42 * place.x + 46.0 / 1200.0),
+    size * (0.5 - 0.42 * place.y),
+  )
+  expect color.r > 240 and color.g < 130 and color.b < 130
+}
+
+test "dragging a diagram lifts it back into space" {
+  tab = open_still()
+  tab.click("Top")
+  tab.point_at(stage, 200.0, 200.0)
+  tab.pointer_down()
+  tab.point_at(stage, 260.0, 180.0)
+  tab.pointer_up()
+  expect tab.texts(css(".segmented [aria-pressed=true]")) == ["Lights"]
+  expect figures(tab) == ["65", "17", "71 mm"]
+}
