@@ -12,15 +12,20 @@
   --gold: #f3c877;
   --alarm: #ff8a80;
   --soft: #a9b5d1;
+  --background: var(--night);
+  --card: var(--panel);
+  --popover: #18244a;
+  --muted: #131e3a;
+  --secondary: #1b2848;
+  --accent: var(--line);
+  --border: var(--line);
+  --muted-foreground: var(--soft);
 }
-
-html, body { background: var(--night) }
 
 main {
   max-width: 76rem;
   margin-inline: auto;
   padding: 1.25rem clamp(1rem, 3vw, 2rem) 4rem;
-  background: none;
 }
 
 h1, h2, h3 { font-weight: 500 }

@@ -2,22 +2,20 @@
 import ./space { Point, Turn }
 import ./waves { Setting }
 
-// Every strand has this many points, so that one can melt into another.
-const point_count = 1080
-
 // The bulbs' colors repeat in fives, and so they match where the loop closes.
 pub const bulbs_in_a_run = 5
 
 pub data Strand { points: List<Point>, bulbs: List<Point> }
 
-pub fn path(setting: Setting) -> List<Point> {
-  List.filled_by(point_count, i => setting.point_at(F64(i) / F64(point_count)))
+// The count doesn't depend on the setting, so that one path can melt into another.
+pub fn path(setting: Setting, count: Size = 1080) -> List<Point> {
+  List.filled_by(count, i => setting.point_at(F64(i) / F64(count)))
 }
 
 // A longer string has more bulbs. The count doesn't depend on the phases, or they'd jump as a dial
 // is turned.
-pub fn bulb_count(setting: Setting) -> Int {
-  bulbs_in_a_run * (setting.top_speed() / 2.4).to_int_clamped(1, 60)
+pub fn bulb_count(setting: Setting, spacing: F64 = 2.4) -> Int {
+  bulbs_in_a_run * (setting.top_speed() / spacing).to_int_clamped(1, 60)
 }
 
 pub fn Strand.new(points: [Point], bulb_count: Int, turn: Turn) -> Strand {

@@ -1,5 +1,7 @@
 // Steps that the page's tests share.
+import json
 import test_tabs { BrowserTab, css, open_blank_tab }
+import ./waves { Setting }
 
 // With reduced motion the stage is painted only when it changes, which keeps the tests quick.
 pub fn open_still(address: Str = "/") -> BrowserTab {
@@ -24,3 +26,14 @@ pub fn click_on_ring(tab: BrowserTab, dial: Str, degrees: F64) {
 pub fn figures(tab: BrowserTab) -> List<Text> { tab.texts(css(".readout dd")) }
 
 pub fn headline(tab: BrowserTab) -> Text { tab.texts(css("#verdict strong")).join("") }
+
+// The determinants in the collection, in order.
+pub fn collected(tab: BrowserTab) -> List<Text> { tab.texts(css(".tile .open span")) }
+
+// Opens the page in a browser that has these settings saved.
+pub fn open_with(settings: [Setting]) -> BrowserTab {
+  tab = open_still()
+  tab.store(:local, "knots", "\{\"settings\":{json.encode<List<Setting>>(settings)}}")
+  tab.reload()
+  tab
+}

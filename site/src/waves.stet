@@ -1,4 +1,5 @@
 // The three waves that move a point round the loop, and the settings at which it meets itself.
+import json { Json }
 import math { tau }
 import ./space { Point }
 
@@ -11,8 +12,10 @@ pub type Phase = Int where 0 <= it < 360
 
 // A wave swings back and forth `frequency` times in a lap, and has a head start of `phase` degrees.
 pub data Wave { frequency: Frequency, phase: Phase }
+pub Wave is Json
 
 pub data Setting { width: Wave, height: Wave, depth: Wave }
+pub Setting is Json
 
 pub table Axis | label: Str {
   width        | "Width"

@@ -26,6 +26,8 @@ pub live is_too_close = @current?.nearly_touches() else true
 
 pub fn read_from(chosen: Side?) { @side = chosen }
 
+pub fn set(chosen: Setting) { @watch.move_to(chosen) }
+
 pub fn set_wave(axis: Axis, wave: Wave, is_same_gesture: Bool = false) {
   @watch.move_to(@setting.with_wave(axis, wave), is_same_gesture: is_same_gesture)
 }

@@ -1,0 +1,71 @@
+// The state of the collection, which is kept in the browser.
+import json { Json }
+import storage
+import extra/sortable
+import widgets/toasts
+import ./collection { Collection }
+import ./knot { Knot }
+import ./waves { Setting }
+
+data Saved { settings: List<Setting> = [] }
+Saved is Json
+
+live saved = storage.slot("knots", Saved {})
+
+pub live kept = Collection(@saved.value.settings)
+
+// Returns false if the collection refuses the knot. Another tab may just have added to it, so this
+// asks the newest saved one.
+pub fn hang(knot: Knot, position: Size = collection.capacity) -> ignorable Bool {
+  @saved.change(it => {
+    var newest = Collection(it.settings)
+    it.settings = newest.settings()
+    if newest.add(knot) is not none { return false }
+    it.settings.insert(min(position, it.settings.size), knot.setting)
+    true
+  })
+}
+
+pub fn reorder(move: sortable.Move<Setting>) {
+  @saved.change(it => move.apply(edit it.settings, setting => setting))
+}
+
+pub action take_down(knot: Knot) {
+  overlap if running
+
+  position = @kept.settings().find(knot.setting) else return
+  @saved.change(it => {
+    it.settings = Collection(it.settings).settings()
+    it.settings.retain(setting => setting != knot.setting)
+  })
+
+  if await toasts.show_with_button("Took down knot {knot.determinant.with_commas()}.", "Undo") {
+    put_back([knot], position)
+  }
+}
+
+pub action clear() {
+  overlap if running
+
+  knots = copy @kept.knots
+  @saved.set(Saved {})
+  if await toasts.show_with_button("Took down {knots.size.with_noun("knot", "knots")}.", "Undo") {
+    put_back(knots, 0)
+  }
+}
+
+// Undoing never pushes out a knot that has been hung since.
+fn put_back(knots: [Knot], position: Size) {
+  var restored = 0
+  for knot in knots {
+    if hang(knot, position: position + restored) { restored += 1 }
+  }
+
+  if restored < knots.size {
+    lost = (knots.size - restored).with_noun("knot", "knots")
+    toasts.show(
+      "{lost} couldn't go back, since the card is full or has the same determinant.",
+      kind: :warning,
+    )
+  }
+}

@@ -1,0 +1,107 @@
+// The list of collected knots, and the button that adds to it.
+import browser
+import icons { Icon }
+import extra/sortable { Sortable }
+import ./collection { capacity }
+import ./keeping
+import ./knot { Knot, least_gap }
+import ./paint/bauble
+import ./paint/lights
+import ./paint/pen { Spot, rgb }
+import ./workshop
+
+const thumbnail_size = 200.0
+
+// Why the knot on the dials can't be hung, or none if it can.
+live obstacle: Text? = obstacle_to(workshop.current)
+
+fn obstacle_to(candidate: Knot?) -> Text? {
+  tied = candidate else return "A string that touches itself can't go on the card."
+  if keeping.kept.settings().has(tied.setting) { return "This one is on your card." }
+  match try keeping.kept.refusal(tied) {
+    :nearly_touches =>
+      "It nearly touches itself at the red ring. The card needs a gap of {least_gap} mm."
+    :determinant_taken =>
+      "Your card has a {tied.determinant.with_commas()} already, so this one isn't provably new."
+    :full => "Your card is full. Take a knot down to make room."
+  }
+}
+
+pub view HangButton() {
+  <div class="hanging">
+    <div class="row">
+      <button
+        class="primary"
+        disabled={@obstacle is not none}
+        on.click={if workshop.current is some(tied) { keeping.hang(tied) }}
+      >
+        <Icon name={icons.plus}/>"Hang it on the card"
+      </button>
+      <a class="end" href="#card">
+        "Your card: {keeping.kept.knots.size} of {capacity}"<Icon name={icons.arrow_down}/>
+      </a>
+    </div>
+    <p class="hint" id="obstacle" role="status">
+      {@obstacle else "No knot on your card has this determinant."}
+    </p>
+  </div>
+}
+
+pub view Shelf() {
+  if keeping.kept.knots.is_empty() {
+    <p class="empty">"No knots yet. Hang one from the dials, or let the page collect some."</p>
+  } else {
+    <Sortable
+      class="shelf"
+      items={keeping.kept.knots}
+      id={it => it.setting}
+      name={it => "Knot {it.determinant.with_commas()}"}
+      label="Your knots"
+      flow={:across}
+      on.move={keeping.reorder(value)}
+    >
+      view row(it) { <Tile knot={it}/> }
+    </Sortable>
+  }
+}
+
+view Tile(knot: Knot) {
+  live number = knot.determinant.with_commas()
+
+  fn open() {
+    workshop.set(knot.setting)
+    Window.scroll_to("top")
+  }
+
+  <div class="tile">
+    <button class="plain open" aria-label="Put knot {@number} on the dials" on.click={open()}>
+      <canvas
+        width={thumbnail_size}
+        height={thumbnail_size}
+        aria-hidden="true"
+        on.mount={paint_thumbnail(element, knot)}
+      ></canvas>
+      <span>{@number}</span>
+    </button>
+    <button
+      class="plain remove"
+      aria-label="Take down knot {@number}"
+      on.click={keeping.take_down(knot)}
+    >
+      <Icon name={icons.x}/>
+    </button>
+  </div>
+}
+
+fn paint_thumbnail(canvas: HTMLCanvasElement, knot: Knot) {
+  pen = canvas.get_context("2d") else return
+  middle = thumbnail_size / 2.0
+  bauble.paint(
+    pen,
+    knot.setting,
+    Spot { x: middle, y: middle },
+    0.94 * middle,
+    lights.festive,
+    rgb(0x0a1224),
+  )
+}

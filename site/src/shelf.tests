@@ -1,0 +1,81 @@
+import test_tabs { css }
+import ./samples { near_miss, setting_of, square_knot, stevedore, three_twist }
+import ./tabs { click_on_ring, collected, figures, headline, open_still, open_with }
+
+with test_tabs
+
+const hang = "Hang it on the card"
+
+test "knots are hung once each, and are still there after a reload" {
+  tab = open_still()
+  expect collected(tab).is_empty() and tab.is_disabled("Take all down")
+  tab.click(hang)
+  expect tab.is_disabled(hang) and tab.is_visible("This one is on your card.")
+  click_on_ring(tab, "Depth phase", 110.0)
+  tab.click(hang)
+  tab.reload()
+  expect collected(tab) == ["65", "25"]
+  expect tab.is_visible("Your card: 2 of 15")
+}
+
+test "the page says why a knot can't be hung" {
+  tab = open_still()
+  tab.click(hang)
+  for (degrees, reason) in [
+    (160.0, "Your card has a 65 already, so this one isn't provably new."),
+    (55.0, "It nearly touches itself at the red ring. The card needs a gap of 20 mm."),
+    (120.0, "A string that touches itself can't go on the card."),
+  ] {
+    click_on_ring(tab, "Depth phase", degrees)
+    expect tab.is_disabled(hang) and tab.texts(css("#obstacle")) == [reason]
+  }
+}
+
+test "saved settings that break the rules are left out" {
+  tab = open_with([near_miss(), stevedore(), square_knot(), setting_of((2, 4, 5), (1, 2, 3))])
+  expect collected(tab) == ["9"]
+
+  // The square knot was left out for good, and doesn't take the stevedore's place.
+  tab.click("Take down knot 9")
+  expect collected(tab).is_empty()
+}
+
+test "a collected knot can be put back on the dials" {
+  tab = open_with([three_twist()])
+  tab.click("Put knot 7 on the dials")
+  expect tab.texts(css(".dial h2 span")) == ["40°", "11°", "0°"]
+  expect figures(tab) == ["7", "7", "109 mm"] and headline(tab) == "The knot has changed!"
+}
+
+test "Undo puts a knot back in its place" {
+  tab = open_with([three_twist(), stevedore()])
+  tab.click("Take down knot 7")
+  tab.click(hang)
+  tab.click("Undo")
+  expect collected(tab) == ["7", "9", "65"]
+}
+
+test "Undo doesn't bring back a determinant that has been taken since" {
+  tab = open_with([three_twist(), setting_of((3, 4, 7), (6, 40, 0)), stevedore()])
+  tab.click("Take all down")
+  tab.click(hang)
+  tab.click("Undo")
+  expect collected(tab) == ["7", "9", "65"]
+  expect tab.is_visible("This one is on your card.")
+  expect tab.has_text(css(".toasts"), "1 knot couldn't go back")
+}
+
+test "the knots can be put in another order" {
+  tab = open_with([three_twist(), stevedore()])
+  tab.drag("Put knot 7 on the dials", "Take down knot 9")
+  tab.reload()
+  expect collected(tab) == ["9", "7"]
+}
+
+test "two tabs can't both hang one determinant, even before they hear of each other" {
+  tab = open_still()
+  other = `{"settings":[{"width":{"frequency":3,"phase":6},"height":{"frequency":4,"phase":40},"depth":{"frequency":7,"phase":0}}]}`
+  tab.store(:local, "knots", other, is_heard: false)
+  tab.click(hang)
+  expect collected(tab) == ["65"] and tab.stored(:local, "knots") == other
+}
