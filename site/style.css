@@ -8,15 +8,18 @@
   --radius: 10px;
   --night: #070d1b;
   --panel: #0f1930;
+  --raised: #1b2848;
   --line: #26345a;
   --gold: #f3c877;
   --alarm: #ff8a80;
   --soft: #a9b5d1;
+
+  /* The page is always dark, so the look takes the colors of the night in place of its grays. */
   --background: var(--night);
   --card: var(--panel);
-  --popover: #18244a;
-  --muted: #131e3a;
-  --secondary: #1b2848;
+  --popover: var(--raised);
+  --muted: var(--panel);
+  --secondary: var(--raised);
   --accent: var(--line);
   --border: var(--line);
   --muted-foreground: var(--soft);

@@ -1,8 +1,8 @@
 import widgets/toasts
+import ./collector { Collector, SurpriseButton }
 import ./dials { Dials }
-import ./keeping
 import ./readout { Readout }
-import ./shelf { HangButton, Shelf }
+import ./shelf { Hanging }
 import ./stage { Stage }
 
 view Page() {
@@ -18,14 +18,11 @@ view Page() {
       <div class="controls">
         <Dials/>
         <Readout/>
-        <HangButton/>
+        <Hanging><SurpriseButton/></Hanging>
       </div>
     </section>
     <section class="card-maker" id="card" aria-label="Your card">
-      <Shelf/>
-      <button class="ghost" disabled={keeping.kept.knots.is_empty()} on.click={keeping.clear()}>
-        "Take all down"
-      </button>
+      <Collector/>
     </section>
     <toasts.ToastList/>
   </main>

@@ -27,7 +27,8 @@ fn obstacle_to(candidate: Knot?) -> Text? {
   }
 }
 
-pub view HangButton() {
+// The children are more buttons for the same row.
+pub view Hanging(children: view()) {
   <div class="hanging">
     <div class="row">
       <button
@@ -37,6 +38,7 @@ pub view HangButton() {
       >
         <Icon name={icons.plus}/>"Hang it on the card"
       </button>
+      children()
       <a class="end" href="#card">
         "Your card: {keeping.kept.knots.size} of {capacity}"<Icon name={icons.arrow_down}/>
       </a>

@@ -75,7 +75,13 @@ fn animate(canvas: HTMLCanvasElement) {
 
     // The diagram takes over once the ornament has swung round to face the viewer.
     is_flat = @flat is not none and scene.turn == @turn
-    if not is_lively and painted == (scene, is_flat) { continue }
+    if not is_lively
+        and painted is some((last, was_flat))
+        and last == scene
+        and was_flat == is_flat {
+      continue
+    }
+
     picture.paint(
       pen,
       scene,

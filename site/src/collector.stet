@@ -1,0 +1,81 @@
+// The controls that fill the collection from random settings.
+import icons { Icon }
+import random
+import ./collection { capacity }
+import ./hunt { Tally }
+import ./keeping
+import ./shelf { Shelf }
+import ./workshop
+
+// A card usually fills within two hundred tries. The limit is for when nothing can be saved.
+const most_tries = 2000
+
+var tally: Tally? = none
+
+fn fresh_rng() -> random.Rng { random.new(Random.bytes(8).load_le64(0)) }
+
+action collect() {
+  skip if running
+
+  var rng = fresh_rng(), so_far = Tally {}
+  while not keeping.kept.is_full() and so_far.tried() < most_tries {
+    var outcome = hunt.judge(hunt.random_setting(edit rng), keeping.kept)
+    if outcome is :found(new) and not keeping.hang(copy new) { outcome = :not_new }
+    so_far.count(outcome)
+    @tally = so_far
+
+    // The pause after a find lets each knot be seen to arrive.
+    await sleep(if outcome is :found(_) { 300ms } else { 10ms })
+  }
+}
+
+fn clear() {
+  collect.stop()
+  @tally = none
+  keeping.clear()
+}
+
+fn surprise() {
+  var rng = fresh_rng()
+  if hunt.surprise(edit rng, keeping.kept, workshop.watch.latest) is some(new) {
+    workshop.set(new.setting)
+  }
+}
+
+pub view SurpriseButton() {
+  <button on.click={surprise()}><Icon name={icons.dices}/>"Surprise me"</button>
+}
+
+pub view Collector() {
+  <div class="stack">
+    <h2>"Your knots " <small>"{keeping.kept.knots.size} of {capacity}"</small></h2>
+    <div class="row">
+      <button
+        class="primary"
+        disabled={keeping.kept.is_full() and not collect.running}
+        on.click={if collect.running { collect.stop() } else { collect() }}
+      >
+        if collect.running {
+          <Icon name={icons.square}/>"Stop collecting"
+        } else {
+          <Icon name={icons.wand_sparkles}/>"Collect from random settings"
+        }
+      </button>
+      <button class="ghost" disabled={keeping.kept.knots.is_empty()} on.click={clear()}>
+        "Take all down"
+      </button>
+    </div>
+    <p class="hint" id="tally" role="status" aria-busy={collect.running}>
+      if @tally is some(counts) {
+        {describe(counts)}
+      } else {
+        "Each number is a determinant. No two are equal, so no two knots can be bent into each other."
+      }
+    </p>
+    <Shelf/>
+  </div>
+}
+
+fn describe(counts: Tally) -> Text {
+  "Tried {counts.tried().with_noun("setting", "settings")}: {counts.found} kept, {counts.too_close} too close to touching, {counts.not_new} with a determinant that you had."
+}
