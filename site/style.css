@@ -57,3 +57,28 @@ h1, h2, h3 { font-weight: 500 }
 
 .controls { display: grid; gap: 0.875rem }
 .hint { color: var(--soft); font-size: 0.85rem }
+
+.card-maker {
+  display: grid;
+  grid-template-columns: minmax(0, 1fr) minmax(24rem, 1fr);
+  align-items: start;
+  gap: clamp(1.5rem, 4vw, 3rem);
+  margin-top: 2.5rem;
+  padding-top: 2rem;
+  border-top: 1px solid var(--line);
+
+  h2 { font: 1.6rem var(--font-heading) }
+  h2 small { color: var(--soft); font: 0.9rem var(--font-sans) }
+}
+
+.holiday-card {
+  display: block;
+  width: 100%;
+  height: auto;
+  border-radius: 6px;
+  box-shadow: 0 1rem 3rem #000a;
+}
+
+@media (max-width: 52rem) {
+  .card-maker { grid-template-columns: minmax(0, 1fr) }
+}

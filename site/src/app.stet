@@ -1,6 +1,9 @@
 import widgets/toasts
+import ./card { Card }
 import ./collector { Collector, SurpriseButton }
+import ./design { Design }
 import ./dials { Dials }
+import ./keeping
 import ./readout { Readout }
 import ./shelf { Hanging }
 import ./stage { Stage }
@@ -22,6 +25,7 @@ view Page() {
       </div>
     </section>
     <section class="card-maker" id="card" aria-label="Your card">
+      <Card knots={keeping.kept.knots} design={Design {}}/>
       <Collector/>
     </section>
     <toasts.ToastList/>

@@ -7,7 +7,20 @@
   gap: 0.5rem;
 }
 
-.tile { position: relative }
+/* The handle goes in a corner, to leave the row to the picture. */
+.shelf :global(.sortable-row) { position: relative; display: block; padding: 0.625rem 0.5rem 0.25rem }
+
+.shelf :global(.sortable-handle) {
+  position: absolute;
+  inset: 0 auto auto 0;
+  z-index: 1;
+  width: 1.5rem;
+  min-width: 0;
+  height: 1.5rem;
+  min-height: 0;
+  margin: 0;
+  padding: 0;
+}
 
 .open {
   display: grid;
@@ -21,7 +34,7 @@ canvas { width: 100%; height: auto }
 
 .remove {
   position: absolute;
-  inset: -0.25rem -0.25rem auto auto;
+  inset: 0 0 auto auto;
   display: grid;
   place-content: center;
   width: 1.5rem;

@@ -6,8 +6,7 @@ import ./collection { capacity }
 import ./keeping
 import ./knot { Knot, least_gap }
 import ./paint/bauble
-import ./paint/lights
-import ./paint/pen { Spot, rgb }
+import ./paint/pen { Spot, gold }
 import ./workshop
 
 const thumbnail_size = 200.0
@@ -98,12 +97,5 @@ view Tile(knot: Knot) {
 fn paint_thumbnail(canvas: HTMLCanvasElement, knot: Knot) {
   pen = canvas.get_context("2d") else return
   middle = thumbnail_size / 2.0
-  bauble.paint(
-    pen,
-    knot.setting,
-    Spot { x: middle, y: middle },
-    0.94 * middle,
-    lights.festive,
-    rgb(0x0a1224),
-  )
+  bauble.paint(pen, knot.setting, Spot { x: middle, y: middle }, 0.94 * middle, gold)
 }

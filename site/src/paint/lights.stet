@@ -1,20 +1,25 @@
 // Paints a string of lights.
 import browser
+import ../design { Bulbs }
 import ../space { Point }
 import ../strand { Strand }
 import ./pen { Color, Frame, Spot, disc, glow, rgb, stroke, trace, white }
 
-pub const festive: List<Color> = [
-  rgb(0xff5468), rgb(0xffc247), rgb(0x4fe08f), rgb(0x55b4ff), rgb(0xe583ff),
-]
+pub fn colors(bulbs: Bulbs) -> List<Color> {
+  hexes = match bulbs {
+    :festive => [0xff5468, 0xffc247, 0x4fe08f, 0x55b4ff, 0xe583ff]
+    :candle => [0xffd98a, 0xffb454, 0xffe9c2, 0xffc56b, 0xff9c45]
+    :frost => [0xbfe6ff, 0x6fb9ff, 0xeaf6ff, 0x8fe9f2, 0xa9a6ff]
+  }
 
-const far_wire = rgb(0x3d3a3c)
-const near_wire = rgb(0xe6bd7e)
+  hexes.map(hex => rgb(hex))
+}
 
 pub data Look {
   colors: List<Color>,
   // The color behind the string, which edges the wire so that it's plain which strand is in front.
   shadow: Color,
+  wire: Color = rgb(0xe6bd7e),
   bulb_radius: F64,
   // The clock that the bulbs twinkle by.
   seconds: F64 = 0.0,
@@ -55,7 +60,7 @@ fn paint_wire(pen: CanvasRenderingContext2D, start: Point, end: Point, frame: Fr
   pen.line_cap = :butt
   stroke(pen, 3.4 * width, look.shadow.css())
   pen.line_cap = :round
-  stroke(pen, width, far_wire.toward(near_wire, nearness(start)).css())
+  stroke(pen, width, look.shadow.toward(look.wire, 0.3 + 0.7 * nearness(start)).css())
 }
 
 fn paint_bulb(pen: CanvasRenderingContext2D, bulb: Point, index: Int, frame: Frame, look: Look) {

@@ -32,6 +32,9 @@ fn blend(from: Int, to: Int, fraction: F64) -> Int {
 pub data Spot { x: F64, y: F64 }
 pub Spot is vector
 
+// One pixel in this direction, which is in radians clockwise from the right.
+pub fn toward_angle(angle: F64) -> Spot { Spot { x: angle.cos(), y: angle.sin() } }
+
 // Where an ornament's middle is on a canvas, and how many pixels one of its units takes.
 pub data Frame { center: Spot, scale: F64 }
 

@@ -20,10 +20,10 @@ pub fn paint(pen: CanvasRenderingContext2D, scene: Scene, flat: Flat?, seconds: 
   strand = scene.strand()
   frame = Frame { center, scale: 0.42 * size / strand.half_width() }
   if flat is some(diagram) {
-    arcs.paint(pen, diagram, frame, lights.festive)
+    arcs.paint(pen, diagram, frame, lights.colors(:festive))
   } else {
     look = Look {
-      colors: lights.festive,
+      colors: lights.colors(:festive),
       shadow: night,
       bulb_radius: 12.0,
       seconds,

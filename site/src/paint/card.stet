@@ -1,0 +1,113 @@
+// Paints the holiday card.
+import browser
+import random { Rng }
+import ../design { Arrangement, Design }
+import ../knot { Knot }
+import ../layout { Place, height, middle, width }
+import ./bauble
+import ./greenery
+import ./lights
+import ./pen { Color, Spot, disc, glow, gold, rgb, stroke, trace, white }
+
+const serif = `"Iowan Old Style", "Palatino Linotype", Palatino, Georgia, serif`
+
+// The picture takes far longer to paint than the words, so each can be painted by itself.
+pub fn picture(pen: CanvasRenderingContext2D, knots: [Knot], design: Design) {
+  var rng = random.new(1224)
+  paper = rgb(design.paper.color)
+  pen.fill_style = paper.css()
+  pen.fill_rect(0, 0, width, height)
+  glow(pen, Spot { x: middle, y: 850.0 }, 850.0, paper.toward(gold, 0.3), 0.6)
+  snow(pen, edit rng)
+
+  places = layout.places(design.arrangement, knots.size)
+  match design.arrangement {
+    :tree => greenery.tree(pen, edit rng)
+    :wreath => greenery.wreath(pen, edit rng)
+    :garland => for rope in layout.swags(knots.size) { greenery.swag(pen, edit rng, rope) }
+  }
+
+  baubles(pen, knots, places, design)
+}
+
+fn baubles(pen: CanvasRenderingContext2D, knots: [Knot], places: [Place], design: Design) {
+  colors = lights.colors(design.bulbs)
+  for i, place in places {
+    glow(pen, Spot { x: place.x, y: place.y }, 1.7 * place.radius, colors[i % colors.size], 1.0)
+    hanger(pen, place, design.arrangement)
+  }
+
+  for i, place in places {
+    bauble.paint(pen, knots[i].setting, Spot { x: place.x, y: place.y }, place.radius, colors[i % colors.size])
+  }
+
+  for i, place in places { tag(pen, place, knots[i].determinant) }
+}
+
+pub fn words(pen: CanvasRenderingContext2D, knot_count: Size, design: Design) {
+  pen.fill_style = rgb(design.paper.color).css()
+  pen.fill_rect(0, words_top, width, height - words_top)
+  is_signed = not design.signature.is_blank()
+  line(pen, design.greeting, if is_signed { 1800.0 } else { 1840.0 }, 132.0, gold)
+  line(pen, design.signature, 1918.0, 58.0, white)
+  line(pen, footnote(knot_count), 2010.0, 32.0, gold.toward(white, 0.5))
+  pen.begin_path()
+  pen.rect(36, 36, width - 72.0, height - 72.0)
+  stroke(pen, 4.0, gold.css())
+}
+
+const words_top = layout.picture_bottom + 10.0
+
+pub fn footnote(knot_count: Size) -> Text {
+  match knot_count {
+    0 => ""
+    1 => "A loop of lights, tied by three waves. Its number is its determinant."
+    else => "{knot_count} knots, all provably different: no two have the same determinant."
+  }
+}
+
+// A long line is made smaller until it fits.
+fn line(pen: CanvasRenderingContext2D, text: Str, y: F64, size: F64, color: Color) {
+  pen.font = "italic {size}px {serif}"
+  fit = min((width - 220.0) / max(pen.measure_text(text).width, 1.0), 1.0)
+  pen.font = "italic {size * fit}px {serif}"
+  pen.text_align = :center
+  pen.text_baseline = :middle
+  pen.fill_style = color.css()
+  pen.fill_text(text, middle, y)
+}
+
+fn snow(pen: CanvasRenderingContext2D, edit rng: Rng) {
+  for _ in 0..260 {
+    flake = Spot { x: width * rng.float(), y: (layout.picture_bottom - 10.0) * rng.float() }
+    disc(pen, flake, 1.5 + 5.0 * rng.float().powi(3), white.css(alpha: 0.2 + 0.5 * rng.float()))
+  }
+}
+
+// The cap on top of a bauble, and its thread if it hangs from a garland.
+fn hanger(pen: CanvasRenderingContext2D, place: Place, arrangement: Arrangement) {
+  top = Spot { x: place.x, y: place.y - place.radius }
+  if arrangement == :garland {
+    trace(pen, [top, Spot { ..top, y: top.y - 0.4 * place.radius }])
+    stroke(pen, 3.0, gold.css())
+  }
+
+  pen.fill_style = gold.css()
+  pen.fill_rect(top.x - 0.13 * place.radius, top.y - 0.11 * place.radius, 0.26 * place.radius, 0.2 * place.radius)
+}
+
+fn tag(pen: CanvasRenderingContext2D, place: Place, determinant: Int) {
+  size = (0.27 * place.radius).clamp(32.0, 52.0)
+  text = determinant.with_commas()
+  y = place.y + place.radius - 0.1 * size
+  pen.font = "600 {size}px {serif}"
+  reach = pen.measure_text(text).width / 2.0 + 0.5 * size
+  pen.begin_path()
+  pen.round_rect(place.x - reach, y - 0.62 * size, 2.0 * reach, 1.24 * size, 0.62 * size)
+  pen.fill_style = gold.css()
+  pen.fill()
+  pen.text_align = :center
+  pen.text_baseline = :middle
+  pen.fill_style = "#2a1c05"
+  pen.fill_text(text, place.x, y + 0.06 * size)
+}
