@@ -61,12 +61,14 @@ h1, h2, h3 { font-weight: 500 }
 .card-maker {
   display: grid;
   grid-template-columns: minmax(0, 1fr) minmax(24rem, 1fr);
+  grid-template-rows: auto 1fr;
   align-items: start;
-  gap: clamp(1.5rem, 4vw, 3rem);
+  gap: 1.5rem clamp(1.5rem, 4vw, 3rem);
   margin-top: 2.5rem;
   padding-top: 2rem;
   border-top: 1px solid var(--line);
 
+  .holiday-card { grid-area: 1 / 1 / 3; position: sticky; top: 1rem }
   h2 { font: 1.6rem var(--font-heading) }
   h2 small { color: var(--soft); font: 0.9rem var(--font-sans) }
 }
@@ -81,4 +83,5 @@ h1, h2, h3 { font-weight: 500 }
 
 @media (max-width: 52rem) {
   .card-maker { grid-template-columns: minmax(0, 1fr) }
+  .card-maker .holiday-card { grid-area: auto; position: static }
 }

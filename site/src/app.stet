@@ -1,9 +1,7 @@
 import widgets/toasts
-import ./card { Card }
-import ./collector { Collector, SurpriseButton }
-import ./design { Design }
+import ./collector { SurpriseButton }
+import ./designer { CardMaker }
 import ./dials { Dials }
-import ./keeping
 import ./readout { Readout }
 import ./shelf { Hanging }
 import ./stage { Stage }
@@ -24,10 +22,7 @@ view Page() {
         <Hanging><SurpriseButton/></Hanging>
       </div>
     </section>
-    <section class="card-maker" id="card" aria-label="Your card">
-      <Card knots={keeping.kept.knots} design={Design {}}/>
-      <Collector/>
-    </section>
+    <CardMaker/>
     <toasts.ToastList/>
   </main>
 }

@@ -1,5 +1,7 @@
 // The holiday card, on its canvas.
 import browser
+import icons { Icon }
+import widgets/toasts
 import ./design { Design }
 import ./knot { Knot }
 import ./layout
@@ -36,4 +38,20 @@ fn describe(knots: [Knot], design: Design) -> Text {
   numbers = knots.map(it => "{it.determinant}").join(", ")
   hung = if knots.is_empty() { "no knots" } else { "knots whose determinants are {numbers}" }
   "A card of a {design.arrangement.name} with {hung}. {design.greeting} {design.signature}".trim()
+}
+
+action save_picture() {
+  skip if running
+
+  picture = canvas() else return
+  png = await picture.blob("image/png")
+  if png is some(bytes) {
+    Files.download(File([bytes], "knots-of-fairy-lights.png", type: "image/png"))
+  } else {
+    toasts.show("This browser wouldn't save the picture.", kind: :error)
+  }
+}
+
+pub view SaveButton() {
+  <button on.click={save_picture()}><Icon name={icons.download}/>"Save as a picture"</button>
 }

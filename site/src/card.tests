@@ -1,18 +1,10 @@
-import test_tabs { BrowserTab, TestColor, css, wait }
+import test_tabs { BrowserTab, TestColor, wait }
 import ./samples { stevedore, three_twist }
 import ./strand
-import ./tabs { open_with }
+import ./tabs { card_picture, color_on_card, open_with }
 import ./waves
 
 with test_tabs
-
-const card = css("#card-picture")
-
-// The card's color at a place that's given in its own pixels.
-fn color_on_card(tab: BrowserTab, x: F64, y: F64) -> TestColor {
-  scale = tab.bounding_box(card).width / 1500.0
-  tab.color_at(card, x * scale, y * scale)
-}
 
 fn is_lit(color: TestColor) -> Bool { color.r + color.g + color.b > 150 }
 
@@ -29,7 +21,7 @@ fn shows(tab: BrowserTab, place: layout.Place, setting: waves.Setting) -> Bool {
 test "each bauble shows its own knot, and the card follows the collection" {
   tab = open_with([three_twist(), stevedore()])
   wait(50ms)
-  expect tab.name_of(card)
+  expect tab.name_of(card_picture)
     == "A card of a tree with knots whose determinants are 7, 9. Happy Holidays"
   places = layout.places(:tree, 2)
   expect shows(tab, places[0], three_twist()) and not shows(tab, places[0], stevedore())

@@ -19,7 +19,8 @@
   height: 1.5rem;
   min-height: 0;
   margin: 0;
-  padding: 0;
+  padding: 3px 6px;
+  opacity: 0.6;
 }
 
 .open {

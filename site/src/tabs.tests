@@ -1,6 +1,6 @@
 // Steps that the page's tests share.
 import json
-import test_tabs { BrowserTab, css, open_blank_tab }
+import test_tabs { BrowserTab, TestColor, css, open_blank_tab }
 import ./waves { Setting }
 
 // With reduced motion the stage is painted only when it changes, which keeps the tests quick.
@@ -36,4 +36,12 @@ pub fn open_with(settings: [Setting]) -> BrowserTab {
   tab.store(:local, "knots", "\{\"settings\":{json.encode<List<Setting>>(settings)}}")
   tab.reload()
   tab
+}
+
+pub const card_picture = css("#card-picture")
+
+// The card's color at a place that's given in its own pixels.
+pub fn color_on_card(tab: BrowserTab, x: F64, y: F64) -> TestColor {
+  scale = tab.bounding_box(card_picture).width / 1500.0
+  tab.color_at(card_picture, x * scale, y * scale)
 }

@@ -9,6 +9,7 @@ import ./greenery
 import ./lights
 import ./pen { Color, Spot, disc, glow, gold, rgb, stroke, trace, white }
 
+const words_top = layout.picture_bottom + 10.0
 const serif = `"Iowan Old Style", "Palatino Linotype", Palatino, Georgia, serif`
 
 // The picture takes far longer to paint than the words, so each can be painted by itself.
@@ -34,14 +35,25 @@ fn baubles(pen: CanvasRenderingContext2D, knots: [Knot], places: [Place], design
   colors = lights.colors(design.bulbs)
   for i, place in places {
     glow(pen, Spot { x: place.x, y: place.y }, 1.7 * place.radius, colors[i % colors.size], 1.0)
-    hanger(pen, place, design.arrangement)
   }
 
+  fade_out(pen, rgb(design.paper.color))
   for i, place in places {
+    hanger(pen, place, design.arrangement)
     bauble.paint(pen, knots[i].setting, Spot { x: place.x, y: place.y }, place.radius, colors[i % colors.size])
   }
 
   for i, place in places { tag(pen, place, knots[i].determinant) }
+}
+
+// The words go on bare paper, so the light has to die away above them.
+fn fade_out(pen: CanvasRenderingContext2D, paper: Color) {
+  top = words_top - 90.0
+  fade = pen.create_linear_gradient(0, top, 0, words_top)
+  fade.add_color_stop(0, paper.css(alpha: 0.0))
+  fade.add_color_stop(1, paper.css())
+  pen.fill_style = fade
+  pen.fill_rect(0, top, width, words_top - top)
 }
 
 pub fn words(pen: CanvasRenderingContext2D, knot_count: Size, design: Design) {
@@ -56,9 +68,7 @@ pub fn words(pen: CanvasRenderingContext2D, knot_count: Size, design: Design) {
   stroke(pen, 4.0, gold.css())
 }
 
-const words_top = layout.picture_bottom + 10.0
-
-pub fn footnote(knot_count: Size) -> Text {
+fn footnote(knot_count: Size) -> Text {
   match knot_count {
     0 => ""
     1 => "A loop of lights, tied by three waves. Its number is its determinant."

@@ -1,0 +1,48 @@
+import test_tabs { BrowserTab, becomes_true, css, wait }
+import ./samples { three_twist }
+import ./tabs { card_picture, color_on_card, open_with }
+
+with test_tabs
+
+// Whether there's any lettering along a line across the card.
+fn has_ink(tab: BrowserTab, y: F64) -> Bool {
+  List.filled_by(40, i => color_on_card(tab, 600.0 + 7.0 * F64(i), y)).any(color => color.g > 150)
+}
+
+test "the words and the style are painted, and are still there after a reload" {
+  tab = open_with([three_twist()])
+  wait(50ms)
+  expect not has_ink(tab, 1922.0)
+  tab.type("Greeting", "Tied up with love")
+  tab.type("Signature", "Emmy and Peter")
+  tab.click("Wreath")
+  tab.click("Berry")
+  tab.click("Frost")
+  wait(50ms)
+  expect has_ink(tab, 1922.0)
+  corner = color_on_card(tab, 15.0, 2080.0)
+  expect (corner.r, corner.g, corner.b) == (0x45, 0x0f, 0x22)
+
+  tab.reload()
+  expect tab.texts(css(".choices [aria-pressed=true]")) == ["Wreath", "Berry", "Frost"]
+  expect tab.name_of(card_picture)
+    == "A card of a wreath with knots whose determinants are 7. Tied up with love Emmy and Peter"
+}
+
+test "words that are deleted leave nothing behind" {
+  tab = open_with([])
+  wait(50ms)
+  expect has_ink(tab, 1850.0)
+  tab.type("Greeting", "")
+  wait(50ms)
+  expect not has_ink(tab, 1850.0)
+}
+
+test "the card is saved as a PNG of five inches by seven" {
+  tab = open_with([three_twist()])
+  tab.click("Save as a picture")
+  expect becomes_true(5s, () => tab.downloads().size == 1)
+  file = tab.downloads()[0]
+  expect file.name == "knots-of-fairy-lights.png"
+  expect file.body.be32(16) == 1500 and file.body.be32(20) == 2100
+}
