@@ -1,8 +1,10 @@
+import router
 import widgets/toasts
 import ./collector { SurpriseButton }
 import ./designer { CardMaker }
 import ./dials { Dials }
 import ./readout { Readout }
+import ./sharing { Received }
 import ./shelf { Hanging }
 import ./stage { Stage }
 
@@ -10,19 +12,27 @@ view Page() {
   <main class="dark" id="top">
     <header class="masthead">
       <h1>"Knots of Fairy Lights"</h1>
-      <p>
-        "Three waves tie a string of lights in a knot. Turn a dial, and see when the knot changes."
-      </p>
+      if router.query("card") is none {
+        <p>"Three waves tie a string of lights in a knot. Turn a dial, and see when the knot changes."</p>
+      }
     </header>
-    <section class="workshop" aria-label="Workshop">
-      <Stage/>
-      <div class="controls">
-        <Dials/>
-        <Readout/>
-        <Hanging><SurpriseButton/></Hanging>
-      </div>
-    </section>
-    <CardMaker/>
+    if router.query("card") is some(text) {
+      <Received text={text}/>
+    } else {
+      <Workshop/>
+      <CardMaker/>
+    }
     <toasts.ToastList/>
   </main>
+}
+
+view Workshop() {
+  <section class="workshop" aria-label="Workshop">
+    <Stage/>
+    <div class="controls">
+      <Dials/>
+      <Readout/>
+      <Hanging><SurpriseButton/></Hanging>
+    </div>
+  </section>
 }

@@ -4,6 +4,8 @@ import ./card { Card, SaveButton }
 import ./collector { Collector }
 import ./design { Arrangement, Bulbs, Design, Line, Paper, longest_line }
 import ./keeping
+import ./link { Sent }
+import ./sharing { ShareButton }
 
 live saved = storage.slot("design", Design {})
 live chosen = @saved.value
@@ -28,6 +30,7 @@ pub view CardMaker() {
       <Style/>
       <div class="row">
         <SaveButton/>
+        <ShareButton card={Sent { settings: keeping.kept.settings(), design: @chosen }}/>
       </div>
     </div>
   </section>
