@@ -7,19 +7,23 @@ import ./readout { Readout }
 import ./sharing { Received }
 import ./shelf { Hanging }
 import ./stage { Stage }
+import ./working { Working }
 
 view Page() {
   <main class="dark" id="top">
     <header class="masthead">
       <h1>"Knots of Fairy Lights"</h1>
       if router.query("card") is none {
-        <p>"Three waves tie a string of lights in a knot. Turn a dial, and see when the knot changes."</p>
+        <p>
+          "Three waves tie a string of lights in a knot. Turn a dial, and see when the knot changes."
+        </p>
       }
     </header>
     if router.query("card") is some(text) {
       <Received text={text}/>
     } else {
       <Workshop/>
+      <Working/>
       <CardMaker/>
     }
     <toasts.ToastList/>
