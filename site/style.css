@@ -64,9 +64,7 @@ h1, h2, h3 { font-weight: 500 }
   grid-template-rows: auto 1fr;
   align-items: start;
   gap: 1.5rem clamp(1.5rem, 4vw, 3rem);
-  margin-top: 2.5rem;
   padding-top: 2rem;
-  border-top: 1px solid var(--line);
 
   .holiday-card { grid-area: 1 / 1 / 3; position: sticky; top: 1rem }
   h2 { font: 1.6rem var(--font-heading) }

@@ -50,3 +50,8 @@ button:hover { filter: brightness(1.25) }
 /* These can still be chosen, to see why they don't make a knot. */
 button.clash { background: var(--panel); color: #8290b2; font-weight: 400 }
 button[aria-pressed=true] { background: var(--tint); color: var(--night) }
+
+/* On a phone, the determinant has to be in sight while a dial is turned. */
+@media (max-width: 52rem) {
+  .hint { order: 1 }
+}

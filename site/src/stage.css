@@ -18,3 +18,8 @@ canvas:active { cursor: grabbing }
   gap: 0.375rem 1rem;
   margin-top: 0.625rem;
 }
+
+/* The caption keeps to its own line, or the dials below would jump as its length changed. */
+@media (max-width: 52rem) {
+  .views p { flex-basis: 100%; overflow: hidden; text-overflow: ellipsis; white-space: nowrap }
+}

@@ -3,7 +3,7 @@ import browser
 import extra/gestures
 import ./diagram
 import ./flat { Flat }
-import ./paint/stage as picture
+import ./paint/stage as picture { Shot }
 import ./scene { Scene, sway }
 import ./sides { Side }
 import ./space { Turn }
@@ -15,6 +15,7 @@ const degrees_across = 180.0
 const first_turn = Turn { yaw: 2.0, pitch: 2.0 }
 
 var free_turn = first_turn
+var is_on_screen = true
 var pointers = gestures.Pointers.new()
 
 live turn = workshop.side?.turn else @free_turn
@@ -65,43 +66,39 @@ fn press_key(event: KeyEvent) {
 
 fn animate(canvas: HTMLCanvasElement) {
   pen = canvas.get_context("2d") else return
-  var scene = @goal, painted: (Scene, Bool)? = none
+  IntersectionObserver(entries => @is_on_screen = entries.last()?.is_intersecting else true)
+    .observe(canvas)
+
+  var scene = copy @goal, painted: Shot? = none
   var last_frame = await Window.next_frame()
   loop {
     now = await Window.next_frame()
-    is_lively = @flat is none and not prefers_stillness()
     advance(edit scene, now / 1000.0, (now - last_frame) / 1000.0)
     last_frame = now
 
     // The diagram takes over once the ornament has swung round to face the viewer.
-    is_flat = @flat is not none and scene.turn == @turn
-    if not is_lively
-        and painted is some((last, was_flat))
-        and last == scene
-        and was_flat == is_flat {
-      continue
+    shot = Shot {
+      scene: copy scene,
+      flat: if scene.turn == @turn { copy @flat } else { none },
+      seconds: if @flat is none and not prefers_stillness() { now / 1000.0 } else { 0.0 },
     }
 
-    picture.paint(
-      pen,
-      scene,
-      if is_flat { @flat } else { none },
-      if is_lively { now / 1000.0 } else { 0.0 },
-    )
-    painted = (scene, is_flat)
+    if @is_on_screen and not (painted is some(last) and last == shot) {
+      picture.paint(pen, shot)
+      painted = shot
+    }
   }
 }
 
 fn prefers_stillness() -> Bool { Window.matches_media("(prefers-reduced-motion: reduce)") }
 
 fn advance(edit scene: Scene, seconds: F64, elapsed: F64) {
-  if prefers_stillness() {
+  // A diagram is exact, so once it's showing it doesn't glide.
+  is_flat = workshop.side is not none and scene.turn == @turn
+  if is_flat or prefers_stillness() {
     scene = @goal
   } else if workshop.side is none {
     scene.glide(Scene { ..@goal, turn: @turn + sway(seconds) }, elapsed)
-  } else if scene.turn == @turn {
-    // A diagram is exact, so it doesn't glide.
-    scene = @goal
   } else {
     scene.glide(@goal, elapsed)
   }
@@ -139,7 +136,10 @@ pub view Stage() {
 
 // Each side's determinant is computed from its own crossings, so that they can be seen to agree.
 fn caption() -> Text {
-  chosen = workshop.side else return "Drag to turn it, or choose a side to see its crossings."
+  if workshop.side is none {
+    return "Drag to turn it, or pick a side to see its crossings."
+  }
+
   found = workshop.crossing_list else return "The string touches itself inside the red ring."
-  "From the {chosen.name}, {found.size} crossings give the determinant {diagram.determinant(found).with_commas()}."
+  "These {found.size} crossings give the determinant {diagram.determinant(found).with_commas()}."
 }

@@ -18,12 +18,12 @@ fn brightness(tab: BrowserTab, point: Point) -> Int {
 test "each side has its own crossings, and they all give one determinant" {
   tab = open_still()
   tab.click("Side")
-  expect tab.texts(css("#caption")) == ["From the side, 45 crossings give the determinant 65."]
+  expect tab.texts(css("#caption")) == ["These 45 crossings give the determinant 65."]
   expect figures(tab) == ["65", "45", "71 mm"]
   tab.click("Top")
-  expect tab.texts(css("#caption")) == ["From the top, 32 crossings give the determinant 65."]
+  expect tab.texts(css("#caption")) == ["These 32 crossings give the determinant 65."]
   tab.click("Front")
-  expect tab.texts(css("#caption")) == ["From the front, 17 crossings give the determinant 65."]
+  expect tab.texts(css("#caption")) == ["These 17 crossings give the determinant 65."]
 }
 
 test "the diagram is drawn along the waves, and follows the dials" {
@@ -64,6 +64,6 @@ test "dragging a diagram lifts it back into space" {
   tab.pointer_down()
   tab.point_at(stage, 260.0, 180.0)
   tab.pointer_up()
-  expect tab.texts(css(".segmented [aria-pressed=true]")) == ["Lights"]
+  expect tab.texts(css(".views [aria-pressed=true]")) == ["Lights"]
   expect figures(tab) == ["65", "17", "71 mm"]
 }

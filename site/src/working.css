@@ -9,4 +9,4 @@ details { margin-top: 1.25rem }
 
 strong { color: var(--gold) }
 
-.crossing-list { max-height: 20rem; overflow: auto }
+.crossing-list { max-height: 19rem; overflow: auto }

@@ -30,13 +30,22 @@ fn paint_numbers(pen: CanvasRenderingContext2D, flat: Flat, frame: Frame, colors
   pen.text_align = :center
   pen.text_baseline = :middle
   pen.line_width = 8
-  pen.stroke_style = "#0a1224"
+  pen.stroke_style = "#0c162e"
+  var taken = List<Spot>()
   for i, crossing in flat.crossings {
-    spot = frame.spot(crossing.place) + room_by(crossing)
+    // Where crossings crowd together, a number tries the other side, and then is left out.
+    choices = [1.0, -1.0].map(way => frame.spot(crossing.place) + room_by(crossing) * way)
+    spot =
+      choices.first_where(choice => not taken.any(other => overlap(choice, other))) else continue
+    taken.push(spot)
     pen.fill_style = colors[i % colors.size].toward(white, 0.35).css()
     pen.stroke_text("{i + 1}", spot.x, spot.y)
     pen.fill_text("{i + 1}", spot.x, spot.y)
   }
+}
+
+fn overlap(first: Spot, second: Spot) -> Bool {
+  (first.x - second.x).abs() < 42.0 and (first.y - second.y).abs() < 28.0
 }
 
 // The way to the wider gap between a crossing's strands, on the side that's toward the middle.

@@ -7,13 +7,25 @@ import ./lights { Look }
 import ./pen { Color, Frame, Spot, circle, disc, rgb, stroke, white }
 
 // Each ball has one color, so that they can be told apart even when they're small.
-pub fn paint(pen: CanvasRenderingContext2D, setting: Setting, center: Spot, radius: F64, color: Color) {
+pub fn paint(
+  pen: CanvasRenderingContext2D,
+  setting: Setting,
+  center: Spot,
+  radius: F64,
+  color: Color,
+) {
   glass = rgb(0x05070f).toward(color, 0.13)
   disc(pen, center, radius, glass.css())
 
   points = strand.path(setting, count: 540).map(rounded)
   bulb_count = strand.bulb_count(setting, spacing: 4.4)
-  look = Look { colors: [color], shadow: glass, wire: color, bulb_radius: 0.3 * radius / F64(bulb_count).sqrt() }
+  look = Look {
+    colors: [color],
+    shadow: glass,
+    wire: color,
+    bulb_radius: 0.3 * radius / F64(bulb_count).sqrt(),
+  }
+
   facing = Strand(points, bulb_count, Turn { yaw: 0.0, pitch: 0.0 })
   lights.paint(pen, facing, Frame { center, scale: 0.8 * radius }, look)
   paint_glass(pen, center, radius, color)

@@ -40,7 +40,13 @@ fn baubles(pen: CanvasRenderingContext2D, knots: [Knot], places: [Place], design
   fade_out(pen, rgb(design.paper.color))
   for i, place in places {
     hanger(pen, place, design.arrangement)
-    bauble.paint(pen, knots[i].setting, Spot { x: place.x, y: place.y }, place.radius, colors[i % colors.size])
+    bauble.paint(
+      pen,
+      knots[i].setting,
+      Spot { x: place.x, y: place.y },
+      place.radius,
+      colors[i % colors.size],
+    )
   }
 
   for i, place in places { tag(pen, place, knots[i].determinant) }
@@ -103,7 +109,12 @@ fn hanger(pen: CanvasRenderingContext2D, place: Place, arrangement: Arrangement)
   }
 
   pen.fill_style = gold.css()
-  pen.fill_rect(top.x - 0.13 * place.radius, top.y - 0.11 * place.radius, 0.26 * place.radius, 0.2 * place.radius)
+  pen.fill_rect(
+    top.x - 0.13 * place.radius,
+    top.y - 0.11 * place.radius,
+    0.26 * place.radius,
+    0.2 * place.radius,
+  )
 }
 
 fn tag(pen: CanvasRenderingContext2D, place: Place, determinant: Int) {

@@ -12,7 +12,11 @@ pub fn tree(pen: CanvasRenderingContext2D, edit rng: Rng) {
   (top, bottom, half_width) = (layout.tree_top - 70.0, layout.tree_bottom - 40.0, 610.0)
   pen.fill_style = "#3b2416"
   pen.fill_rect(middle - 45.0, bottom, 90, 110)
-  trace(pen, [Spot { x: middle, y: top }, Spot { x: middle + half_width, y: bottom }, Spot { x: middle - half_width, y: bottom }])
+  trace(pen, [
+    Spot { x: middle, y: top },
+    Spot { x: middle + half_width, y: bottom },
+    Spot { x: middle - half_width, y: bottom },
+  ])
   pen.fill_style = "#082219"
   pen.fill()
 
@@ -20,7 +24,11 @@ pub fn tree(pen: CanvasRenderingContext2D, edit rng: Rng) {
   for i in reverse 0..900 {
     down = (F64(i) / 900.0).sqrt()
     across = 2.0 * rng.float() - 1.0
-    start = Spot { x: middle + across * down * (half_width - 20.0), y: top + down * (bottom - top - 40.0) }
+    start = Spot {
+      x: middle + across * down * (half_width - 20.0),
+      y: top + down * (bottom - top - 40.0),
+    }
+
     sprig(pen, edit rng, start, pi / 2.0 - 1.25 * across)
   }
 

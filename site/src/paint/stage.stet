@@ -11,10 +11,14 @@ pub const size = 1200.0
 
 const center = Spot { x: size / 2.0, y: size / 2.0 }
 const alarm = rgb(0xff3b30)
-const night = rgb(0x0a1224)
+const night = rgb(0x0c162e)
 
-// This paints the flat diagram if it's given one, and otherwise the string of bulbs.
-pub fn paint(pen: CanvasRenderingContext2D, scene: Scene, flat: Flat?, seconds: F64) {
+// All that one picture depends on. It shows the flat diagram if there's one, and otherwise the
+// bulbs, twinkling as they would at this time.
+pub data Shot { scene: Scene, flat: Flat?, seconds: F64 }
+
+pub fn paint(pen: CanvasRenderingContext2D, shot: Shot) {
+  Shot { scene, flat, seconds } = shot
   pen.fill_style = night.css()
   pen.fill_rect(0, 0, size, size)
   strand = scene.strand()
@@ -33,7 +37,6 @@ pub fn paint(pen: CanvasRenderingContext2D, scene: Scene, flat: Flat?, seconds: 
     lights.paint(pen, strand, frame, look)
   }
 
-  glow(pen, center, 0.75 * size, rgb(0x3a4f9a), 0.22)
   if scene.danger is some(place) { paint_warning(pen, frame.spot(scene.turn.apply([place])[0])) }
 }
 
