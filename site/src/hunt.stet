@@ -54,14 +54,12 @@ fn random_wave(edit rng: Rng) -> Wave {
   }
 }
 
-// A knot that's provably different from the one on the dials, and from all that are collected.
-// There are dozens of determinants to be had, so this gives up only with very bad luck.
+// A knot that's provably different from the one on the dials, from all that are collected, and from
+// a plain loop. There are dozens of determinants to be had, so only very bad luck gives none.
 pub fn surprise(edit rng: Rng, collection: Collection, current: Knot) -> Knot? {
   for _ in 0..500 {
-    if judge(random_setting(edit rng), collection) is :found(new)
-        and knot.compare(current, new) is :different(_, _) {
-      return new
-    }
+    :found(new) = judge(random_setting(edit rng), collection) else continue
+    if new.determinant != 1 and knot.compare(current, new) is :different(_, _) { return new }
   }
 
   none

@@ -1,4 +1,4 @@
-import ./samples { near_miss, setting_of, square_knot, stevedore, three_twist }
+import ./samples { near_miss, setting_of, square_knot, stevedore, three_twist, tied }
 
 test "each setting is counted under what became of it" {
   collection = Collection([stevedore()])
@@ -21,4 +21,10 @@ test "random settings soon fill a collection, and there's still a surprise left"
   expect collection.is_full()
   new = surprise(edit rng, collection, collection.knots[0]) else panic("nothing was found")
   expect collection.refusal(new) == some(:full)
+}
+
+test "a surprise is never the knot on the dials, or one that might be a plain loop" {
+  var rng = random.new(each(0..60))
+  new = surprise(edit rng, Collection([]), tied(stevedore())) else panic("nothing was found")
+  expect new.determinant is not 1 | 9
 }
