@@ -76,6 +76,7 @@ view PhaseRing(axis: Axis) {
   }
 
   fn press_key(event: KeyEvent) {
+    if event.alt or event.ctrl or event.meta { return }
     degrees = phase_after_key(event.key, @wave.phase) else return
     event.prevent_default()
     turn_to(degrees, event.repeat)

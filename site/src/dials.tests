@@ -1,4 +1,4 @@
-import test_tabs { css }
+import test_tabs { css, open_blank_tab }
 import ./tabs { open_still, point_on_ring }
 
 with test_tabs
@@ -8,6 +8,7 @@ test "the keys turn a dial, past the top too" {
   tab.press_in("Width phase", "left")
   tab.press_in("Height phase", "pageup")
   tab.press_in("Depth phase", "up")
+  tab.press_in("Depth phase", "ctrl+up")
   expect tab.texts(css(".dial h2 span")) == ["359°", "45°", "76°"]
   expect tab.attribute(css(".height .knob"), "transform") == "rotate(45)"
 }
@@ -35,4 +36,18 @@ test "a dial's marks are where its own wave falls in step with another" {
   tab = open_still()
   expect tab.count(css(".depth .mark")) == 14
   expect tab.attribute(css(".depth .mark:nth-of-type(2)"), "transform") == "rotate(7.5)"
+}
+
+test "two fingers can turn two dials, and a canceled touch lets go" {
+  tab = open_blank_tab()
+  tab.add_touch_screen()
+  tab.set_reduced_motion(true)
+  tab.visit("/")
+  tab.finger_down("Width phase", 50.0, 0.0)
+  tab.finger_down("Depth phase", 0.0, 50.0, finger: 2)
+  tab.finger_move("Width phase", 35.0, 35.0)
+  tab.finger_move("Depth phase", -35.0, 35.0, finger: 2)
+  tab.cancel_touch()
+  point_on_ring(tab, "Width phase", 10.0)
+  expect tab.texts(css(".dial h2 span")) == ["135°", "30°", "225°"]
 }

@@ -43,6 +43,7 @@ test "saved settings that break the rules are left out" {
 test "a collected knot can be put back on the dials" {
   tab = open_with([three_twist()])
   tab.click("Put knot 7 on the dials")
+  expect tab.bounding_box("The string of lights").y > 0.0
   expect tab.texts(css(".dial h2 span")) == ["40°", "11°", "0°"]
   expect figures(tab) == ["7", "7", "109 mm"] and headline(tab) == "The knot has changed!"
 }

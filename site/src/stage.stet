@@ -53,6 +53,7 @@ fn drag(event: PointerEvent) {
 }
 
 fn press_key(event: KeyEvent) {
+  if event.alt or event.ctrl or event.meta { return }
   match event.key {
     "ArrowLeft" => turn_by(-0.05, 0.0)
     "ArrowRight" => turn_by(0.05, 0.0)
