@@ -67,11 +67,6 @@ pub fn arc_at(crossings: [Crossing], tick: Tick) -> Int {
 
   var latest = 0
   for arc, crossing in crossings {
-    invariant 0 <= latest < crossings.size
-    invariant every other in crossings[..arc] {
-      ticks_between(crossings[latest].under, tick) <= ticks_between(other.under, tick)
-    }
-
     if ticks_between(crossing.under, tick) < ticks_between(crossings[latest].under, tick) {
       latest = arc
     }

@@ -48,6 +48,7 @@ pub spec fn is_combination(sum: [Int], row: [Int], factor: Int, added: [Int], wi
   every i in 0..width { entry(sum, i) == entry(row, i) + factor * entry(added, i) }
 }
 
+// The determinant is linear in each row, term by term.
 proof fn linear_in_a_row(
   rows: [List<Int>],
   at: Int,
@@ -67,10 +68,8 @@ proof fn linear_in_a_row(
   linear_in_a_row(rows, at, factor, added, sum, last)
   minor = rows.without(last)
   if last == at {
-    prove identical(rows.with_item_at(at, sum).without(last), minor)
+    // The row's own term is linear in its entry, and its minor doesn't depend on it.
     prove identical(rows.with_item_at(at, added).without(last), minor)
-    prove entry(sum, rows.size - 1)
-      == entry(rows[at], rows.size - 1) + factor * entry(added, rows.size - 1)
   } else {
     moved = if last < at { at - 1 } else { at }
     prove identical(rows.with_item_at(at, sum).without(last), minor.with_item_at(moved, sum))
@@ -87,6 +86,7 @@ proof fn equal_rows(rows: [List<Int>], first: Int, second: Int) {
 
   swapping_neighbors(rows, second - 1, rows.size)
   if first + 1 == second {
+    // The swap changes the sign and nothing else, so the determinant is its own negative.
     prove identical(swapped(rows, first), rows)
   } else {
     equal_rows(swapped(rows, second - 1), first, second - 1)

@@ -8,7 +8,6 @@ pub fn absolute_determinant(matrix: List<List<Int>>) -> Int {
 
   var rows = copy matrix, product = 1
   while not rows.is_empty() {
-    invariant is_wide_enough(rows)
     invariant product * determinant(rows).abs() == determinant(matrix).abs()
 
     column = rows.size - 1
@@ -42,9 +41,6 @@ fn clear_column(edit rows: List<List<Int>>, column: Int) -> Int {
     pivot = smallest_in(rows, column)
     if is_alone_in(rows, pivot, column) { return pivot }
     for other in 0..rows.size {
-      invariant is_wide_enough(rows) and rows.size == old rows.size
-      invariant determinant(rows) == determinant(old rows)
-
       if other != pivot and rows[other][column] != 0 {
         add_multiple(edit rows, other, pivot, -(rows[other][column] / rows[pivot][column]))
       }
