@@ -1,5 +1,5 @@
 import test_tabs { BrowserTab, TestColor, wait }
-import ./samples { stevedore, three_twist }
+import ./samples { setting_of, stevedore, three_twist }
 import ./strand
 import ./tabs { card_picture, color_on_card, open_with }
 import ./waves
@@ -30,4 +30,15 @@ test "each bauble shows its own knot, and the card follows the collection" {
   tab.click("Take down knot 7")
   wait(50ms)
   expect shows(tab, layout.places(:tree, 1)[0], stevedore())
+}
+
+test "each tag is as long as its own knot's determinant" {
+  tab = open_with([three_twist(), setting_of((7, 8, 9), (10, 25, 0))])
+  wait(50ms)
+  are_long = layout.places(:tree, 2).map(place => {
+    color = color_on_card(tab, place.x + 82.0, place.y + place.radius - 5.0)
+    color.r > 230 and color.g > 190
+  })
+
+  expect are_long == [false, true]
 }

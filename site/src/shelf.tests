@@ -1,5 +1,6 @@
 import test_tabs { css }
 import ./samples { near_miss, setting_of, square_knot, stevedore, three_twist }
+import ./strand
 import ./tabs { click_on_ring, collected, figures, headline, open_still, open_with }
 
 with test_tabs
@@ -79,4 +80,13 @@ test "two tabs can't both hang one determinant, even before they hear of each ot
   tab.store(:local, "knots", other, is_heard: false)
   tab.click(hang)
   expect collected(tab) == ["65"] and tab.stored(:local, "knots") == other
+}
+
+test "a knot's tile shows that knot" {
+  tab = open_with([three_twist()])
+  tile = css(".tile canvas")
+  size = tab.bounding_box(tile).width
+  for point in strand.path(three_twist()).filter(it => it.x.abs() < 0.01 or it.y.abs() < 0.01) {
+    expect tab.color_at(tile, size * (0.5 + 0.376 * point.x), size * (0.5 - 0.376 * point.y)).r > 90
+  }
 }

@@ -67,3 +67,25 @@ test "dragging a diagram lifts it back into space" {
   expect tab.texts(css(".views [aria-pressed=true]")) == ["Lights"]
   expect figures(tab) == ["65", "17", "71 mm"]
 }
+
+test "the diagram from the side has the depth running from right to left" {
+  tab = open_still()
+  tab.click("Side")
+  wait(50ms)
+
+  // None of these is in a break, where the string passes under itself.
+  for lap in [0.0, 0.3, 0.39, 0.73, 0.99] {
+    point = setting_of((3, 4, 7), (0, 30, 75)).point_at(lap)
+    expect brightness(tab, Point { ..point, x: -point.z }) > 400
+  }
+}
+
+// A string that touches itself has no diagram, so its lights are drawn face on. This one crosses
+// the center twice, near the front and near the back, where the wire is dim.
+test "the nearer wire covers the further one" {
+  tab = open_still()
+  tab.click("Front")
+  click_on_ring(tab, "Depth phase", 60.0)
+  wait(50ms)
+  expect brightness(tab, Point { x: 0.0, y: 0.0, z: 0.0 }) > 480
+}
