@@ -1,6 +1,6 @@
 import test_tabs { css, open_tab, wait }
 import ./samples { stevedore, three_twist }
-import ./tabs { open_with }
+import ./tabs { click_on_ring, figures, open_with }
 
 with test_tabs
 
@@ -13,15 +13,18 @@ test "the page opens on a string of lights and a bare card" {
 
 test "the page fits a phone, even with its largest figures" {
   tab = open_with([three_twist(), stevedore()])
+  tab.click("Width frequency 9")
+  tab.click("Height frequency 8")
+  for (dial, degrees) in [("Width phase", 33.0), ("Height phase", 5.0), ("Depth phase", 71.0)] {
+    click_on_ring(tab, dial, degrees)
+  }
+
+  expect figures(tab) == ["259,233", "127", "4 mm"]
   tab.resize(340, 700)
-  for control in [
-    "Width frequency 9",
-    "Height frequency 8",
-    "Surprise me",
-    "How is the determinant worked out?",
-  ] {
+  for control in ["Side", "How is the determinant worked out?", "Surprise me"] {
     tab.click(control)
     expect not tab.overflows_horizontally(css("html"))
+    expect not tab.overflows_horizontally(css(".readout"))
   }
 }
 

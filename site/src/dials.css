@@ -1,7 +1,7 @@
 .dials {
   display: grid;
   grid-template-columns: repeat(3, minmax(0, 1fr));
-  gap: clamp(0.5rem, 1.5vw, 1.25rem);
+  gap: clamp(0.875rem, 1.5vw, 1.25rem);
 }
 
 .dial { display: grid; gap: 0.375rem }
