@@ -20,9 +20,27 @@ pub type Refusal = nearly_touches | determinant_taken | full
 // shared, so a determinant never has to be taken on trust.
 pub fn Collection.new(settings: [Setting]) -> Collection {
   claim every it in result.knots { settings.has(it.setting) }
+  claim identical(result.knots, admitted(settings))
+
+  // A good knot is lost only if its determinant is there already, or there's no room.
+  claim result.knots.size == capacity or every setting in settings {
+    if knot.tie(setting) is some(tied) and tied.pass.millimeters >= 20 {
+      any it in result.knots { it.determinant == tied.determinant }
+    }
+  }
+
+  // A collection that was saved or sent as its settings comes back whole, and in the same order.
+  claim every sent: Collection {
+    if are_settings_of(settings, sent.knots) { are_settings_of(settings, result.knots) }
+  }
 
   var collection = Collection {}
-  for setting in settings {
+  for at, setting in settings {
+    invariant identical(collection.knots, admitted(settings[..at]))
+    invariant every sent: Collection {
+      if are_settings_of(settings, sent.knots) { are_settings_of(settings[..at], collection.knots) }
+    }
+
     if collection.is_full() { break }
     if knot.tie(setting) is some(tied) { _ = collection.add(tied) }
   }
@@ -30,12 +48,42 @@ pub fn Collection.new(settings: [Setting]) -> Collection {
   collection
 }
 
-pub fn Collection.settings(self) -> List<Setting> { @knots.map(it => it.setting) }
+// The knots that get in when these settings come first to last, each behind those before it.
+pub spec fn admitted(settings: [Setting]) -> [Knot] {
+  last = settings.last() else return []
+  earlier = admitted(settings[..settings.size - 1])
+  tied = knot.tie(last) else return earlier
+  is_new = every it in earlier { it.determinant != tied.determinant }
+  if is_new and tied.pass.millimeters >= 20 and earlier.size < 15 {
+    earlier + [tied]
+  } else {
+    earlier
+  }
+}
+
+pub spec fn are_settings_of(settings: [Setting], knots: [Knot]) -> Bool {
+  settings.size == knots.size and every i, it in knots { settings[i] == it.setting }
+}
+
+pub fn Collection.settings(self) -> List<Setting> {
+  claim are_settings_of(result, @knots)
+
+  @knots.map(it => it.setting)
+}
 
 pub fn Collection.is_full(self) -> Bool { @knots.size == capacity }
 
 // Why a knot can't be added, or none if it can.
 pub fn Collection.refusal(self, candidate: Knot) -> Refusal? {
+  spec is_clear = candidate.pass.millimeters >= 20
+  spec is_new = every it in @knots { it.determinant != candidate.determinant }
+  claim match result {
+    some(:nearly_touches) => not is_clear
+    some(:determinant_taken) => is_clear and not is_new
+    some(:full) => is_clear and is_new and @knots.size == capacity
+    none => is_clear and is_new and @knots.size < capacity
+  }
+
   if candidate.nearly_touches() { return :nearly_touches }
   if @knots.any(it => knot.compare(it, candidate) is :undecided(_)) { return :determinant_taken }
   if @is_full() { return :full }

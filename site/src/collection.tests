@@ -24,3 +24,10 @@ test "it fills up, and then takes no more" {
     .map(it => collection.refusal(it))
   expect refusals.has(some(:full)) and not refusals.has(none)
 }
+
+test "settings keep their order, and a refused one doesn't use up a place" {
+  settings = List.filled_by(400, seed => likely_knot(u32(seed)))
+  full = Collection(settings).settings()
+  expect Collection(full.reversed()).settings() == full.reversed()
+  expect Collection([near_miss()] + full.flat_map(it => [it, it])).settings() == full
+}
