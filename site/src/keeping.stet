@@ -27,7 +27,11 @@ pub fn hang(knot: Knot, position: Size = collection.capacity) -> ignorable Bool 
 }
 
 pub fn reorder(move: sortable.Move<Setting>) {
-  @saved.change(it => move.apply(edit it.settings, setting => setting))
+  @saved.change(it => {
+    // A setting that was left out mustn't get ahead of the knot that has its determinant.
+    it.settings = Collection(it.settings).settings()
+    move.apply(edit it.settings, setting => setting)
+  })
 }
 
 pub action take_down(knot: Knot) {

@@ -90,3 +90,11 @@ test "a knot's tile shows that knot" {
     expect tab.color_at(tile, size * (0.5 + 0.376 * point.x), size * (0.5 - 0.376 * point.y)).r > 90
   }
 }
+
+test "a saved setting that was left out doesn't come in when the knots are reordered" {
+  tab = open_with([stevedore(), square_knot(), three_twist()])
+  tab.drag("Put knot 9 on the dials", "Take down knot 7")
+  expect collected(tab) == ["7", "9"]
+  tab.click("Put knot 9 on the dials")
+  expect tab.texts(css(".dial h2 span")) == ["86°", "11°", "0°"]
+}
