@@ -22,6 +22,29 @@ test "collecting fills the card with fifteen determinants, and the tally adds up
   expect tab.is_visible("Your card is full. Take a knot down to make room.")
 }
 
+test "each count in the tally has its own words" {
+  expect describe(Tally { found: 2, too_close: 5, not_new: 13 })
+    == "Tried 20 settings: 2 kept, 5 too close to touching, 13 with a determinant that you had."
+}
+
+// A test can't choose the page's random settings, but on an empty card no determinant is taken.
+test "the first setting that's tried for an empty card is either kept or too close" {
+  set_time_limit(120s)
+  tab = open_still()
+  tab.set_frame_rate(4)
+  var counts_seen = Set<Int>()
+  while counts_seen.size < 2 {
+    tab.click(start)
+    tab.click("Stop collecting")
+    kept = collected(tab).size
+    counts_seen.add(kept)
+    expect tab.texts(css("#tally")) == [
+      "Tried 1 setting: {kept} kept, {1 - kept} too close to touching, 0 with a determinant that you had.",
+    ]
+    if kept > 0 { tab.click("Take all down") }
+  }
+}
+
 test "collecting ends at Stop, and when everything is taken down" {
   tab = open_still()
   tab.set_frame_rate(4)

@@ -12,6 +12,10 @@ pub data Tally { found: Int = 0, too_close: Int = 0, not_new: Int = 0 }
 pub fn Tally.tried(self) -> Int { @found + @too_close + @not_new }
 
 pub fn Tally.count(edit self, outcome: Outcome) {
+  claim @found == old @found + Int(outcome is :found(_))
+  claim @too_close == old @too_close + Int(outcome is :too_close)
+  claim @not_new == old @not_new + Int(outcome is :not_new)
+
   match outcome {
     :found(_) => @found += 1
     :too_close => @too_close += 1
@@ -25,6 +29,14 @@ pub fn judge(setting: Setting, collection: Collection) -> Outcome {
     new.setting == setting
       and new.pass.millimeters >= 20
       and every it in collection.knots { it.determinant != new.determinant }
+  }
+
+  // A setting is turned down only for the reason that's given.
+  claim (result is :too_close)
+    == not (knot.tie(setting) is some(tied) and tied.pass.millimeters >= 20)
+  claim if result is :not_new {
+    knot.tie(setting) is some(tied)
+      and any it in collection.knots { it.determinant == tied.determinant }
   }
 
   tied = knot.tie(setting) else return :too_close
@@ -57,6 +69,13 @@ fn random_wave(edit rng: Rng) -> Wave {
 // A knot that's provably different from the one on the dials, from all that are collected, and from
 // a plain loop. There are dozens of determinants to be had, so only very bad luck gives none.
 pub fn surprise(edit rng: Rng, collection: Collection, current: Knot) -> Knot? {
+  claim if result is some(new) {
+    new.determinant != 1
+      and new.determinant != current.determinant
+      and new.pass.millimeters >= 20
+      and every it in collection.knots { it.determinant != new.determinant }
+  }
+
   for _ in 0..500 {
     :found(new) = judge(random_setting(edit rng), collection) else continue
     if new.determinant != 1 and knot.compare(current, new) is :different(_, _) { return new }
