@@ -26,8 +26,10 @@ pub fn write(card: Sent) -> Text {
   codec.base64_url(json.encode(Wire { knots, design: card.design }))
 }
 
-// Returns none for text that has been cut short or changed.
+// Returns none for text that has been cut short, or isn't a card.
 pub fn parse(text: Str) -> Sent? {
+  claim if result is some(card) { card.settings.size <= collection.capacity }
+
   wire =
     try json.try_decode<Wire>(try (try codec.from_base64_exact(text, codec.base64_url_safe)).utf8())
 
@@ -40,4 +42,9 @@ pub fn parse(text: Str) -> Sent? {
   })
 
   Sent { settings, design: wire.design }
+}
+
+pub proof fn reads_back(card: Sent) {
+  require card.settings.size <= collection.capacity
+  claim parse(write(card)) == card
 }

@@ -14,7 +14,11 @@ pub type Watch {
   claim if @verdict is some(:different(from, to)) { from != to and to == @latest.determinant }
   claim if @verdict is some(:undecided(shared)) { shared == @latest.determinant }
 
-pub fn Watch.new(first: Knot) -> Watch { Watch { setting: first.setting, latest: first } }
+pub fn Watch.new(first: Knot) -> Watch {
+  claim result.setting == first.setting and result.verdict is none
+
+  Watch { setting: first.setting, latest: first }
+}
 
 // The knot that's on the dials, or none if the string touches itself.
 pub fn Watch.knot(self) -> Knot? {
@@ -38,6 +42,15 @@ pub fn Watch.move_to(edit self, setting: Setting, is_same_gesture: Bool = false)
   claim if @latest.determinant == before {
     @verdict == old @verdict or @verdict == some(:undecided(before))
   }
+
+  // Old news never outlasts its gesture, to be read as a change between equal determinants.
+  spec is_another_knot = setting != old @setting and setting.touch() is none
+  claim if is_another_knot and not is_same_gesture and @latest.determinant == before {
+    @verdict == some(:undecided(before))
+  }
+
+  // A touch is no knot, so the next knot is compared with the one before it.
+  claim if not is_another_knot { identical(@latest, old @latest) and @verdict == old @verdict }
 
   if setting == @setting { return }
   @setting = setting
