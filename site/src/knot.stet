@@ -13,7 +13,10 @@ pub type Knot {
   pub readonly determinant: Int,
   pub readonly pass: clearance.Pass,
 }
-  claim crossings.find(@setting) is some(found) and @determinant == diagram.determinant(found)
+  // Its determinant comes from a list that has each of its crossings, just once.
+  claim crossings.find(@setting) is some(found)
+    and crossings.is_whole(@setting, found)
+    and @determinant == diagram.determinant(found)
   claim @pass.millimeters == clearance.closest_pass(@setting).millimeters
 
 // The knot that a setting ties, or none if its string touches itself.

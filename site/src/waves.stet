@@ -72,6 +72,11 @@ const pairs: List<(Axis, Axis)> = [(:width, :height), (:width, :depth), (:height
 // These are the only two ways for such a curve to meet itself (Bogle, Hearst, Jones and Stoilov,
 // "Lissajous knots", 1994). Both are questions about whole numbers, so nothing here is rounded.
 pub fn Setting.touch(self) -> Touch? {
+  claim (result is none)
+    == (are_independent(@width, @height)
+      and are_independent(@width, @depth)
+      and are_independent(@height, @depth))
+
   for (first, second) in pairs {
     factor = @wave(first).frequency.gcd(@wave(second).frequency)
     if factor > 1 { return :shared_factor(first, second, factor) }
@@ -82,6 +87,11 @@ pub fn Setting.touch(self) -> Touch? {
   }
 
   none
+}
+
+// The two waves have no factor in common, and never turn back at the same instant.
+pub spec fn are_independent(a: Wave, b: Wave) -> Bool {
+  a.frequency.gcd(b.frequency) == 1 and (a.frequency * b.phase - b.frequency * a.phase) % 180 != 0
 }
 
 fn are_in_step(first: Wave, second: Wave) -> Bool {

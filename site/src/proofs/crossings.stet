@@ -1,0 +1,281 @@
+// Why the crossing list is whole. Nothing here runs.
+part of crossings
+
+spec fn angle(wave: Wave, tick: Int) -> Int {
+  wave.frequency * tick + wave.phase * ticks_per_degree
+}
+
+spec fn are_swings_apart(wave: Wave, first: Int, second: Int) -> Bool {
+  opaque
+  (angle(wave, second) - angle(wave, first)) % ticks_per_lap == 0
+}
+
+spec fn are_round_a_turn(wave: Wave, first: Int, second: Int) -> Bool {
+  opaque
+  (angle(wave, second) + angle(wave, first)) % ticks_per_lap == 0
+}
+
+// These are the only two ways for a wave to be at one place twice.
+proof fn two_ways_to_be_level(wave: Wave, first: Tick, second: Tick) {
+  claim (level(wave, first) == level(wave, second))
+    == (are_swings_apart(wave, first, second) or are_round_a_turn(wave, first, second))
+
+  unfold are_swings_apart
+  unfold are_round_a_turn
+}
+
+proof fn only_one_swings(a: Wave, b: Wave, first: Tick, second: Tick) {
+  require a.frequency.gcd(b.frequency) == 1
+  require are_swings_apart(a, first, second) and are_swings_apart(b, first, second)
+  claim first == second
+
+  prove a.frequency.gcd(b.frequency) % 2 != 0 and a.frequency.gcd(b.frequency) % 3 != 0
+  prove a.frequency % 2 != 0 or b.frequency % 2 != 0
+  prove a.frequency % 3 != 0 or b.frequency % 3 != 0
+
+  cases a.frequency, b.frequency
+  unfold are_swings_apart
+}
+
+proof fn only_one_turns(a: Wave, b: Wave, first: Tick, second: Tick) {
+  require are_round_a_turn(a, first, second) and are_round_a_turn(b, first, second)
+  claim (a.frequency * b.phase - b.frequency * a.phase) % 180 == 0
+
+  unfold are_round_a_turn
+}
+
+spec fn is_meeting(swinging: Wave, turning: Wave, pair: (Tick, Tick)) -> Bool {
+  pair.0 != pair.1
+    and are_swings_apart(swinging, pair.0, pair.1)
+    and are_round_a_turn(turning, pair.0, pair.1)
+}
+
+spec fn ticks_in(pair: (Tick, Tick)) -> Int { (pair.1 - pair.0).floor_mod(ticks_per_lap) }
+
+spec fn swings_in(wave: Wave, pair: (Tick, Tick)) -> Int {
+  opaque
+  wave.frequency * ticks_in(pair) / ticks_per_lap
+}
+
+spec fn turn_in(wave: Wave, pair: (Tick, Tick)) -> Int {
+  opaque
+  ((angle(wave, pair.0) + angle(wave, pair.0 + ticks_in(pair))) / ticks_per_lap)
+    % (2 * wave.frequency)
+}
+
+spec fn is_listed(swinging: Wave, turning: Wave, pair: (Tick, Tick)) -> Bool {
+  is_meeting(swinging, turning, pair) and turn_in(turning, pair) < turning.frequency
+}
+
+spec fn are_listed_before(
+  swinging: Wave,
+  turning: Wave,
+  pairs: [(Tick, Tick)],
+  swings: Int,
+  turn: Int,
+) -> Bool {
+  pairs.all_distinct(pair => pair) and every pair: (Tick, Tick) {
+    pairs.has(pair)
+      == (is_listed(swinging, turning, pair)
+        and (swings_in(swinging, pair) < swings
+          or swings_in(swinging, pair) == swings and turn_in(turning, pair) < turn))
+  }
+}
+
+proof fn around_a_turn(
+  swinging: Wave,
+  swings: Int,
+  turning: Wave,
+  turn: Int,
+  middle: Int,
+  reach: Int,
+) {
+  require 1 <= swings < swinging.frequency and 0 <= turn < turning.frequency
+  require swinging.frequency * reach == half_lap * swings
+    and angle(turning, middle) == half_lap * turn
+
+  spec pair = ((middle - reach).floor_mod(ticks_per_lap), (middle + reach).floor_mod(ticks_per_lap))
+  claim is_meeting(swinging, turning, pair)
+  claim swings_in(swinging, pair) == swings and turn_in(turning, pair) == turn
+
+  unfold are_swings_apart
+  unfold are_round_a_turn
+  unfold swings_in
+  unfold turn_in
+}
+
+proof fn numbers_are_in_range(swinging: Wave, turning: Wave, pair: (Tick, Tick)) {
+  require is_meeting(swinging, turning, pair)
+  claim 1 <= swings_in(swinging, pair) < swinging.frequency and 0 <= turn_in(turning, pair)
+
+  unfold are_swings_apart
+  unfold are_round_a_turn
+  unfold swings_in
+  unfold turn_in
+}
+
+proof fn numbers_name_one(swinging: Wave, turning: Wave, a: (Tick, Tick), b: (Tick, Tick)) {
+  require is_meeting(swinging, turning, a) and is_meeting(swinging, turning, b)
+  require swings_in(swinging, a) == swings_in(swinging, b)
+    and turn_in(turning, a) == turn_in(turning, b)
+  claim a == b
+
+  prove ticks_in(a) == ticks_in(b) by {
+    unfold are_swings_apart
+    unfold swings_in
+    cases swinging.frequency
+  }
+
+  unfold are_round_a_turn
+  unfold turn_in
+  cases turning.frequency
+}
+
+proof fn listed_one_way_round(swinging: Wave, turning: Wave, first: Tick, second: Tick) {
+  require is_meeting(swinging, turning, (first, second))
+  claim is_meeting(swinging, turning, (second, first))
+  claim is_listed(swinging, turning, (first, second))
+    != is_listed(swinging, turning, (second, first))
+
+  unfold are_swings_apart
+  unfold are_round_a_turn
+  unfold turn_in
+}
+
+// Two waves that are out of step are both level only if one swings and the other turns.
+proof fn one_swings_and_one_turns(a: Wave, b: Wave, first: Tick, second: Tick) {
+  require are_independent(a, b)
+  claim are_independent(b, a)
+  claim (first != second
+      and level(a, first) == level(a, second)
+      and level(b, first) == level(b, second))
+    == (is_meeting(a, b, (first, second)) or is_meeting(b, a, (first, second)))
+  claim first == second
+    or not (are_swings_apart(a, first, second) and are_swings_apart(b, first, second))
+  claim not (are_round_a_turn(a, first, second) and are_round_a_turn(b, first, second))
+
+  two_ways_to_be_level(a, first, second)
+  two_ways_to_be_level(b, first, second)
+  if are_swings_apart(a, first, second) and are_swings_apart(b, first, second) {
+    only_one_swings(a, b, first, second)
+  }
+
+  if are_round_a_turn(a, first, second) and are_round_a_turn(b, first, second) {
+    only_one_turns(a, b, first, second)
+  }
+}
+
+spec fn overlap(setting: Setting, first: Tick, second: Tick) -> Bool {
+  first != second
+    and level(setting.width, first) == level(setting.width, second)
+    and level(setting.height, first) == level(setting.height, second)
+}
+
+// Of three level waves, two would have to do the same thing.
+proof fn one_is_in_front(setting: Setting, first: Tick, second: Tick) {
+  require setting.touch() is none and overlap(setting, first, second)
+  claim level(setting.depth, first) != level(setting.depth, second)
+
+  one_swings_and_one_turns(setting.width, setting.height, first, second)
+  one_swings_and_one_turns(setting.width, setting.depth, first, second)
+  one_swings_and_one_turns(setting.height, setting.depth, first, second)
+}
+
+// Three strands never cross at one spot, since two of their three meetings would be of one kind.
+proof fn only_two_strands(setting: Setting, a: Tick, b: Tick, c: Tick) {
+  require setting.touch() is none and overlap(setting, a, b) and overlap(setting, a, c)
+  claim b == c
+
+  one_swings_and_one_turns(setting.width, setting.height, a, b)
+  one_swings_and_one_turns(setting.width, setting.height, a, c)
+  one_swings_and_one_turns(setting.width, setting.height, b, c)
+  no_two_of_a_kind(setting.width, setting.height, a, b, c)
+  no_two_of_a_kind(setting.height, setting.width, a, b, c)
+}
+
+proof fn no_two_of_a_kind(swinging: Wave, turning: Wave, a: Tick, b: Tick, c: Tick) {
+  require swinging.frequency.gcd(turning.frequency) == 1 and a != b and a != c
+  claim b == c
+    or Int(is_meeting(swinging, turning, (a, b)))
+        + Int(is_meeting(swinging, turning, (a, c)))
+        + Int(is_meeting(swinging, turning, (b, c)))
+      <= 1
+
+  if are_swings_apart(swinging, a, b) and are_swings_apart(turning, a, b) {
+    only_one_swings(swinging, turning, a, b)
+  }
+
+  if are_swings_apart(swinging, a, c) and are_swings_apart(turning, a, c) {
+    only_one_swings(swinging, turning, a, c)
+  }
+
+  if are_swings_apart(swinging, b, c) and are_swings_apart(turning, b, c) {
+    only_one_swings(swinging, turning, b, c)
+  }
+
+  unfold are_swings_apart
+  unfold are_round_a_turn
+}
+
+spec fn is_paired(setting: Setting, pair: (Tick, Tick)) -> Bool {
+  is_listed(setting.width, setting.height, pair) or is_listed(setting.height, setting.width, pair)
+}
+
+proof fn paired_once(setting: Setting, first: Tick, second: Tick) {
+  require setting.touch() is none
+  claim overlap(setting, first, second)
+    == (is_paired(setting, (first, second)) or is_paired(setting, (second, first)))
+  claim not (is_paired(setting, (first, second)) and is_paired(setting, (second, first)))
+  claim not (is_listed(setting.width, setting.height, (first, second))
+    and is_listed(setting.height, setting.width, (first, second)))
+
+  one_swings_and_one_turns(setting.width, setting.height, first, second)
+  one_swings_and_one_turns(setting.width, setting.height, second, first)
+  if is_meeting(setting.width, setting.height, (first, second)) {
+    listed_one_way_round(setting.width, setting.height, first, second)
+  }
+
+  if is_meeting(setting.height, setting.width, (first, second)) {
+    listed_one_way_round(setting.height, setting.width, first, second)
+  }
+}
+
+proof fn stacked_pairs_are_whole(setting: Setting, pairs: [(Tick, Tick)], found: [Crossing]) {
+  require setting.touch() is none and pairs.all_distinct(pair => pair)
+  require every pair: (Tick, Tick) { pairs.has(pair) == is_paired(setting, pair) }
+  require found.size == pairs.size
+  require every i, pair in pairs { found[i] == stacked(setting.depth, pair.0, pair.1) }
+  claim is_whole(setting, found)
+
+  prove every i in 0..found.size { is_crossing(setting, found[i]) } by {
+    prove pairs.has(pairs[i])
+    paired_once(setting, pairs[i].0, pairs[i].1)
+    one_is_in_front(setting, pairs[i].0, pairs[i].1)
+  }
+
+  prove every crossing: Crossing {
+    if is_crossing(setting, crossing) { found.has(crossing) }
+  } by {
+    paired_once(setting, crossing.over, crossing.under)
+    prove pairs.has((crossing.over, crossing.under)) or pairs.has((crossing.under, crossing.over))
+  }
+
+  prove every later in 0..found.size {
+    every earlier in 0..later { share_no_instant(found[earlier], found[later]) }
+  } by {
+    prove pairs.has(pairs[earlier]) and pairs.has(pairs[later]) and pairs[earlier] != pairs[later]
+    paired_once(setting, pairs[later].0, pairs[later].1)
+    prove found[earlier] != found[later]
+    others_share_no_instant(setting, found[earlier], found[later])
+  }
+}
+
+proof fn others_share_no_instant(setting: Setting, a: Crossing, b: Crossing) {
+  require setting.touch() is none and is_crossing(setting, a) and is_crossing(setting, b) and a != b
+  claim share_no_instant(a, b)
+
+  if a.over == b.over { only_two_strands(setting, a.over, a.under, b.under) }
+  if a.over == b.under { only_two_strands(setting, a.over, a.under, b.over) }
+  if a.under == b.over { only_two_strands(setting, a.under, a.over, b.under) }
+  if a.under == b.under { only_two_strands(setting, a.under, a.over, b.over) }
+}
