@@ -4,7 +4,7 @@
 // lie evenly on either side of one of its turning points. At a crossing, one of the two waves in
 // the picture does the first, and the other does the second. So every crossing is at a whole number
 // of ticks, and which strand is on top is settled without any rounding.
-import ./waves { Setting, Wave, are_independent }
+import ./waves { Frequency, Setting, Wave, are_independent }
 
 part proofs/crossings
 
@@ -48,13 +48,27 @@ pub spec fn share_no_instant(a: Crossing, b: Crossing) -> Bool {
   a.over != b.over and a.over != b.under and a.under != b.over and a.under != b.under
 }
 
+// The point is at one place in space at two instants of its lap.
+pub spec fn touches_itself(setting: Setting) -> Bool {
+  any first: Tick {
+    any second: Tick {
+      first != second
+        and level(setting.width, first) == level(setting.width, second)
+        and level(setting.height, first) == level(setting.height, second)
+        and level(setting.depth, first) == level(setting.depth, second)
+    }
+  }
+}
+
 // The crossings from left to right, or none if the string touches itself.
 pub fn find(setting: Setting) -> List<Crossing>? {
   spec a = setting.width.frequency
   spec b = setting.height.frequency
   claim (result is none) == (setting.touch() is not none)
+  claim (result is none) == touches_itself(setting)
   claim if result is some(found) { is_whole(setting, found) and found.size == 2 * a * b - a - b }
 
+  proof touching_is_exact(setting)
   if setting.touch() is not none { return none }
   pairs = meetings(setting.width, setting.height) + meetings(setting.height, setting.width)
   var found = pairs.map(((first, second)) => stacked(setting.depth, first, second))

@@ -29,10 +29,7 @@ proof fn only_one_swings(a: Wave, b: Wave, first: Tick, second: Tick) {
   require are_swings_apart(a, first, second) and are_swings_apart(b, first, second)
   claim first == second
 
-  prove a.frequency.gcd(b.frequency) % 2 != 0 and a.frequency.gcd(b.frequency) % 3 != 0
-  prove a.frequency % 2 != 0 or b.frequency % 2 != 0
-  prove a.frequency % 3 != 0 or b.frequency % 3 != 0
-
+  no_common_prime(a, b)
   cases a.frequency, b.frequency
   unfold are_swings_apart
 }
@@ -278,4 +275,130 @@ proof fn others_share_no_instant(setting: Setting, a: Crossing, b: Crossing) {
   if a.over == b.under { only_two_strands(setting, a.over, a.under, b.over) }
   if a.under == b.over { only_two_strands(setting, a.under, a.over, b.under) }
   if a.under == b.under { only_two_strands(setting, a.under, a.over, b.over) }
+}
+
+// The other way round: where `touch` gives a reason, the string really does meet itself.
+proof fn a_shared_factor_touches(a: Wave, b: Wave, third: Wave) {
+  require a.frequency.gcd(b.frequency) > 1
+  claim meet(a, b, third)
+
+  spec factor = a.frequency.gcd(b.frequency)
+  spec middle = -third.phase * (ticks_per_degree / third.frequency)
+  spec reach = half_lap / factor
+  prove a.frequency * reach % half_lap == 0 and b.frequency * reach % half_lap == 0 by {
+    cases factor
+  }
+
+  prove angle(third, middle) == 0
+  all_are_level(a, b, third, middle, reach)
+}
+
+proof fn waves_in_step_touch(a: Wave, b: Wave, third: Wave) {
+  require a.frequency.gcd(b.frequency) == 1
+  require (a.frequency * b.phase - b.frequency * a.phase) % 180 == 0
+  claim meet(a, b, third)
+
+  no_common_prime(a, b)
+  spec x = inverse(a.frequency, b.frequency)
+  turning_together(a, b, third, x, -(a.frequency * x / b.frequency))
+}
+
+// What one frequency is multiplied by, to leave 1 when it's divided by another.
+spec fn inverse(a: Frequency, b: Frequency) -> Int {
+  claim if every prime in [2, 3, 5, 7] { a % prime != 0 or b % prime != 0 } {
+    a * result % b == 1
+  } by {
+    cases a, b
+  }
+
+  for x in 1..8 {
+    if a * x % b == 1 { return x }
+  }
+
+  8
+}
+
+proof fn no_common_prime(a: Wave, b: Wave) {
+  require a.frequency.gcd(b.frequency) == 1
+  claim every prime in [2, 3, 5, 7] { a.frequency % prime != 0 or b.frequency % prime != 0 }
+}
+
+// Bezout's identity gives an instant at which both waves turn back.
+proof fn turning_together(a: Wave, b: Wave, third: Wave, x: Int, y: Int) {
+  require a.frequency * x + b.frequency * y == 1
+  require (a.frequency * b.phase - b.frequency * a.phase) % 180 == 0
+  claim meet(a, b, third)
+
+  spec middle = -ticks_per_degree * (x * a.phase + y * b.phase)
+  spec steps = (a.frequency * b.phase - b.frequency * a.phase) / 180
+  prove angle(a, middle) == half_lap * (-y * steps)
+  prove angle(b, middle) == half_lap * (x * steps)
+  spec reach = half_lap / third.frequency
+  prove third.frequency * reach == half_lap
+  all_are_level(a, b, third, middle, reach)
+}
+
+spec fn meet(a: Wave, b: Wave, c: Wave) -> Bool {
+  any first: Tick {
+    any second: Tick {
+      first != second
+        and level(a, first) == level(a, second)
+        and level(b, first) == level(b, second)
+        and level(c, first) == level(c, second)
+    }
+  }
+}
+
+spec fn swings_or_turns(wave: Wave, middle: Int, reach: Int) -> Bool {
+  wave.frequency * reach % half_lap == 0 or angle(wave, middle) % half_lap == 0
+}
+
+proof fn all_are_level(a: Wave, b: Wave, c: Wave, middle: Int, reach: Int) {
+  require 0 < reach < half_lap
+  require swings_or_turns(a, middle, reach)
+    and swings_or_turns(b, middle, reach)
+    and swings_or_turns(c, middle, reach)
+  claim meet(a, b, c)
+
+  level_on_either_side(a, middle, reach)
+  level_on_either_side(b, middle, reach)
+  level_on_either_side(c, middle, reach)
+}
+
+proof fn level_on_either_side(wave: Wave, middle: Int, reach: Int) {
+  require swings_or_turns(wave, middle, reach)
+  claim level(wave, (middle - reach).floor_mod(ticks_per_lap))
+    == level(wave, (middle + reach).floor_mod(ticks_per_lap))
+
+  cases wave.frequency
+}
+
+proof fn touching_is_exact(setting: Setting) {
+  claim (setting.touch() is not none) == touches_itself(setting)
+
+  if setting.touch() is none {
+    prove every first: Tick {
+      every second: Tick {
+        if overlap(setting, first, second) {
+          level(setting.depth, first) != level(setting.depth, second)
+        }
+      }
+    } by {
+      one_is_in_front(setting, first, second)
+    }
+  }
+
+  touch_unless_independent(setting.width, setting.height, setting.depth)
+  touch_unless_independent(setting.width, setting.depth, setting.height)
+  touch_unless_independent(setting.height, setting.depth, setting.width)
+}
+
+proof fn touch_unless_independent(a: Wave, b: Wave, third: Wave) {
+  claim are_independent(a, b) or meet(a, b, third)
+
+  if a.frequency.gcd(b.frequency) > 1 {
+    a_shared_factor_touches(a, b, third)
+  } else if not are_independent(a, b) {
+    waves_in_step_touch(a, b, third)
+  }
 }
