@@ -1,7 +1,19 @@
-import ./samples { likely_knot, setting_of, square_knot, three_twist }
+import math { pi }
+import ./samples { coprime_frequencies, likely_knot, setting_of, square_knot, three_twist }
 import ./space { Point }
 
 expect find(setting_of((2, 4, 5), (1, 2, 3))) is none
+
+// The claims are all about levels, so this is what ties them to the curve that's drawn.
+test "a level gives its wave's cosine, at every degree and beside it" (wave: Wave, nudge: Tick) {
+  for degree in 0..360 {
+    for tick in [degree * ticks_per_degree, (degree * ticks_per_degree + nudge) % ticks_per_lap] {
+      height = level(wave, tick)
+      expect 0 <= height <= half_lap
+      expect wave.at(laps(tick)).is_near(-(pi * F64(height) / F64(half_lap)).cos(), 1e-9)
+    }
+  }
+}
 
 test "there are as many crossings as the theory says, all at different instants" (seed: u32) {
   setting = likely_knot(seed)
@@ -52,4 +64,19 @@ test "they're the crossings that a search of short straight pieces finds" {
   found = find(setting) else panic("the sample touches itself")
   pieces = found.map(it => (it.over * count / ticks_per_lap, it.under * count / ticks_per_lap))
   expect pieces.sorted() == crossings_of_pieces(setting, count).sorted()
+}
+
+// The proof is about whole ticks, and this search isn't.
+test "no crossing falls between two ticks, for any two frequencies in the picture" {
+  var searched = Set<(Int, Int)>()
+  for frequencies in coprime_frequencies() {
+    (width, height, _) = frequencies
+    if searched.has((width, height)) { continue }
+    searched.add((width, height))
+    setting = setting_of(frequencies, (0, 80 / width, 7))
+    found = find(setting) else panic("the sample touches itself")
+    expect crossings_of_pieces(setting, 997).size == found.size
+  }
+
+  expect searched.size == 38
 }
