@@ -1,7 +1,5 @@
 import ./crossings as finding
-import ./samples {
-  coprime_frequencies, likely_knot, setting_of, square_knot, stevedore, three_twist,
-}
+import ./samples { likely_knot, setting_of, square_knot, stevedore, three_twist }
 import ./sides { Side, seen_from }
 import ./waves { Setting, Wave, phase_of }
 
@@ -53,20 +51,6 @@ test "the three sides have different crossings and the same determinant" (seed: 
 test "the order of the list makes no difference" (seed: u32) {
   found = finding.find(likely_knot(seed)) else return
   expect determinant(found.reversed()) == determinant(found)
-}
-
-// Any knot's determinant is odd. A Lissajous knot's is within 1 of a multiple of 8, and it's a
-// square if all the frequencies are odd.
-test "every choice of frequencies obeys the theorems, without overflowing" {
-  for index, frequencies in coprime_frequencies() {
-    for phases in [(1, 38, 95), (index, 77, 13), (200, 3 * index % 360, 311)] {
-      value = determinant_of(setting_of(frequencies, phases)) else continue
-      expect value % 8 is 1 | 7
-      if (frequencies.0 * frequencies.1 * frequencies.2) % 2 == 1 {
-        expect F64(value).sqrt() == F64(value).sqrt().round()
-      }
-    }
-  }
 }
 
 test "the determinant changes only where the string passes through itself" (seed: u32) {

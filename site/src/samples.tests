@@ -1,7 +1,7 @@
 // Settings that several files' tests share.
 import random
 import ./knot { Knot }
-import ./waves { Frequency, Phase, Setting, Wave }
+import ./waves { Frequency, Phase, Setting, Wave, highest_frequency, lowest_frequency }
 
 pub fn setting_of(
   frequencies: (Frequency, Frequency, Frequency),
@@ -23,9 +23,9 @@ pub fn square_knot() -> Setting { setting_of((3, 5, 7), (40, 57, 0)) }
 // The frequencies that have no common factors, in every order. Most others just touch themselves.
 pub fn coprime_frequencies() -> List<(Frequency, Frequency, Frequency)> {
   var triples = List<(Frequency, Frequency, Frequency)>()
-  for a in 2..=9 {
-    for b in 2..=9 {
-      for c in 2..=9 {
+  for a in lowest_frequency..=highest_frequency {
+    for b in lowest_frequency..=highest_frequency {
+      for c in lowest_frequency..=highest_frequency {
         if a.gcd(b) == 1 and a.gcd(c) == 1 and b.gcd(c) == 1 { triples.push((a, b, c)) }
       }
     }
