@@ -3,11 +3,14 @@ import widgets/toasts
 import ./collector { SurpriseButton }
 import ./designer { CardMaker }
 import ./dials { Dials }
+import ./paint/pen { Ink, Lettering }
 import ./readout { Readout }
 import ./sharing { Received }
 import ./shelf { Hanging }
 import ./stage { Stage }
 import ./working { Working }
+
+with Lettering = Ink {}
 
 view Page() {
   <main class="dark" id="top">

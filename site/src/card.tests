@@ -1,7 +1,11 @@
 import test_tabs { BrowserTab, TestColor, wait }
-import ./samples { setting_of, stevedore, three_twist }
+import ./design
+import ./lettering { NoInk, Writing, written_after }
+import ./link { Sent }
+import ./paint/pen { Lettering }
+import ./samples { near_miss, setting_of, square_knot, stevedore, three_twist }
 import ./strand
-import ./tabs { card_picture, color_on_card, open_with }
+import ./tabs { card_picture, color_on_card, open_still, open_with }
 import ./waves
 
 with test_tabs
@@ -41,4 +45,73 @@ test "each tag is as long as its own knot's determinant" {
   })
 
   expect are_long == [false, true]
+}
+
+test "a tag's figure is dark against its gold" {
+  tab = open_with([three_twist()])
+  wait(50ms)
+  place = layout.places(:tree, 1)[0]
+  across = List.filled_by(
+    15,
+    i => color_on_card(tab, place.x - 14.0 + 2.0 * F64(i), place.y + place.radius - 5.0),
+  )
+  expect across.any(color => color.r > 230) and across.any(color => color.r < 120)
+}
+
+fn texts(written: [Writing]) -> List<Text> { written.map(it => it.text) }
+
+// Their determinants are 9, 1,849 and 7.
+fn three_knots() -> List<waves.Setting> {
+  [stevedore(), setting_of((5, 7, 9), (10, 30, 0)), three_twist()]
+}
+
+test "each tag prints its own knot's determinant, at the foot of its bauble"
+    with Lettering = NoInk {} {
+  tab = open_with(three_knots())
+  for arrangement in [design.Arrangement.wreath, :garland, :tree] {
+    written = written_after(() => tab.click(arrangement.label))
+    expect texts(written) == [
+      "9",
+      "1,849",
+      "7",
+      "Happy Holidays",
+      "3 knots, all provably different: no two have the same determinant.",
+    ]
+    for i, place in layout.places(arrangement, 3) {
+      expect written[i].spot.x == place.x and written[i].spot.y.is_near(place.y + place.radius, 5.0)
+    }
+  }
+}
+
+test "the footnote counts the knots that are on the card" with Lettering = NoInk {} {
+  tab = open_with(three_knots())
+  expect texts(written_after(() => tab.click("Take down knot 9"))) == [
+    "1,849",
+    "7",
+    "Happy Holidays",
+    "2 knots, all provably different: no two have the same determinant.",
+  ]
+  expect texts(written_after(() => tab.click("Take down knot 7"))) == [
+    "1,849",
+    "Happy Holidays",
+    "A loop of lights, tied by three waves. Its number is its determinant.",
+  ]
+  expect texts(written_after(() => tab.click("Take down knot 1,849"))) == ["Happy Holidays"]
+}
+
+test "a card from a link prints its words, and only the knots that passed"
+    with Lettering = NoInk {} {
+  sent = Sent {
+    settings: [near_miss(), stevedore(), square_knot(), three_twist()],
+    design: design.Design { greeting: "Season's Greetings", signature: "From Emmy" },
+  }
+
+  tab = open_still()
+  expect texts(written_after(() => tab.visit("/?card={link.write(sent)}"))) == [
+    "9",
+    "7",
+    "Season's Greetings",
+    "From Emmy",
+    "2 knots, all provably different: no two have the same determinant.",
+  ]
 }

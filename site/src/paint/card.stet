@@ -7,7 +7,7 @@ import ../layout { Place, height, middle, width }
 import ./bauble
 import ./greenery
 import ./lights
-import ./pen { Color, Spot, disc, glow, gold, rgb, stroke, trace, white }
+import ./pen { Color, Lettering, Spot, disc, glow, gold, rgb, stroke, trace, white }
 
 const words_top = layout.picture_bottom + 10.0
 const serif = `"Iowan Old Style", "Palatino Linotype", Palatino, Georgia, serif`
@@ -90,7 +90,7 @@ fn line(pen: CanvasRenderingContext2D, text: Str, y: F64, size: F64, color: Colo
   pen.text_align = :center
   pen.text_baseline = :middle
   pen.fill_style = color.css()
-  pen.fill_text(text, middle, y)
+  Lettering.write(pen, text, Spot { x: middle, y })
 }
 
 fn snow(pen: CanvasRenderingContext2D, edit rng: Rng) {
@@ -130,5 +130,5 @@ fn tag(pen: CanvasRenderingContext2D, place: Place, determinant: Int) {
   pen.text_align = :center
   pen.text_baseline = :middle
   pen.fill_style = "#2a1c05"
-  pen.fill_text(text, place.x, y + 0.06 * size)
+  Lettering.write(pen, text, Spot { x: place.x, y: y + 0.06 * size })
 }

@@ -76,3 +76,16 @@ pub fn glow(pen: CanvasRenderingContext2D, center: Spot, radius: F64, color: Col
   pen.fill_rect(center.x - radius, center.y - radius, 2.0 * radius, 2.0 * radius)
   pen.global_composite_operation = :source_over
 }
+
+// Words go on a canvas through this port, so that a test can read them back.
+pub port Lettering {
+  write(pen: CanvasRenderingContext2D, text: Str, spot: Spot)
+}
+
+pub data Ink {}
+
+pub Ink is Lettering {
+  fn write(self, pen: CanvasRenderingContext2D, text: Str, spot: Spot) {
+    pen.fill_text(text, spot.x, spot.y)
+  }
+}
