@@ -1,7 +1,7 @@
 // Paints a flat diagram as tubes of light, with a number at each crossing.
 import browser
 import ../flat { Flat, Mark }
-import ./pen { Color, Frame, Spot, stroke, trace, white }
+import ./pen { Color, Frame, Lettering, Spot, stroke, trace, white }
 
 // With more crossings than this, their numbers would cover the picture.
 const most_numbered = 60
@@ -39,8 +39,9 @@ fn paint_numbers(pen: CanvasRenderingContext2D, flat: Flat, frame: Frame, colors
       choices.first_where(choice => not taken.any(other => overlap(choice, other))) else continue
     taken.push(spot)
     pen.fill_style = colors[i % colors.size].toward(white, 0.35).css()
-    pen.stroke_text("{i + 1}", spot.x, spot.y)
-    pen.fill_text("{i + 1}", spot.x, spot.y)
+    number = "{i + 1}"
+    pen.stroke_text(number, spot.x, spot.y)
+    Lettering.write(pen, number, spot)
   }
 }
 
