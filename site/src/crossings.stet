@@ -97,17 +97,11 @@ fn meetings(swinging: Wave, turning: Wave) -> List<(Tick, Tick)> {
     if is_meeting(swinging, turning, pair) {
       1 <= swings_in(swinging, pair) < swinging.frequency and 0 <= turn_in(turning, pair)
     }
-  } by {
-    numbers_are_in_range(swinging, turning, pair)
   }
 
   var pairs = List<(Tick, Tick)>()
   for swings in 1..swinging.frequency {
-    invariant pairs.size == (swings - 1) * turning.frequency
-    invariant are_listed_before(swinging, turning, pairs, swings, 0)
-
     for turn in 0..turning.frequency {
-      invariant pairs.size == (swings - 1) * turning.frequency + turn
       invariant are_listed_before(swinging, turning, pairs, swings, turn)
 
       pair = meeting(swinging, swings, turning, turn)
@@ -135,8 +129,6 @@ fn meeting(swinging: Wave, swings: Int, turning: Wave, turn: Int) -> (Tick, Tick
 
   middle = (180 * turn - turning.phase) * (ticks_per_degree / turning.frequency)
   reach = 180 * swings * (ticks_per_degree / swinging.frequency)
-  prove swinging.frequency * reach == half_lap * swings
-  prove angle(turning, middle) == half_lap * turn
   proof around_a_turn(swinging, swings, turning, turn, middle, reach)
   ((middle - reach).floor_mod(ticks_per_lap), (middle + reach).floor_mod(ticks_per_lap))
 }

@@ -1,4 +1,8 @@
-// Why the crossing list is whole. Nothing here runs.
+// Why the crossing list is whole, and why the test for touching is exact. Nothing here runs.
+//
+// Where two strands cross, one of the picture's waves has made whole swings and the other has
+// turned back. That's a meeting. Two numbers name it, and the loops in `meetings` go through all of
+// those.
 part of crossings
 
 spec fn angle(wave: Wave, tick: Int) -> Int {
@@ -19,11 +23,9 @@ spec fn are_round_a_turn(wave: Wave, first: Int, second: Int) -> Bool {
 proof fn two_ways_to_be_level(wave: Wave, first: Tick, second: Tick) {
   claim (level(wave, first) == level(wave, second))
     == (are_swings_apart(wave, first, second) or are_round_a_turn(wave, first, second))
-
-  unfold are_swings_apart
-  unfold are_round_a_turn
 }
 
+// With no common factor, two waves finish a swing together only once in a lap.
 proof fn only_one_swings(a: Wave, b: Wave, first: Tick, second: Tick) {
   require a.frequency.gcd(b.frequency) == 1
   require are_swings_apart(a, first, second) and are_swings_apart(b, first, second)
@@ -31,14 +33,12 @@ proof fn only_one_swings(a: Wave, b: Wave, first: Tick, second: Tick) {
 
   no_common_prime(a, b)
   cases a.frequency, b.frequency
-  unfold are_swings_apart
 }
 
+// Two waves that turn back round the same instant are in step.
 proof fn only_one_turns(a: Wave, b: Wave, first: Tick, second: Tick) {
   require are_round_a_turn(a, first, second) and are_round_a_turn(b, first, second)
   claim (a.frequency * b.phase - b.frequency * a.phase) % 180 == 0
-
-  unfold are_round_a_turn
 }
 
 spec fn is_meeting(swinging: Wave, turning: Wave, pair: (Tick, Tick)) -> Bool {
@@ -49,21 +49,26 @@ spec fn is_meeting(swinging: Wave, turning: Wave, pair: (Tick, Tick)) -> Bool {
 
 spec fn ticks_in(pair: (Tick, Tick)) -> Int { (pair.1 - pair.0).floor_mod(ticks_per_lap) }
 
+// A meeting's first number is how many swings lie between its instants.
 spec fn swings_in(wave: Wave, pair: (Tick, Tick)) -> Int {
   opaque
   wave.frequency * ticks_in(pair) / ticks_per_lap
 }
 
+// Its second says which of the other wave's turning points is halfway between them.
 spec fn turn_in(wave: Wave, pair: (Tick, Tick)) -> Int {
   opaque
   ((angle(wave, pair.0) + angle(wave, pair.0 + ticks_in(pair))) / ticks_per_lap)
     % (2 * wave.frequency)
 }
 
+// Going the other way round, the halfway point is half a lap on. So the turning points of half a
+// lap give each meeting once.
 spec fn is_listed(swinging: Wave, turning: Wave, pair: (Tick, Tick)) -> Bool {
   is_meeting(swinging, turning, pair) and turn_in(turning, pair) < turning.frequency
 }
 
+// What `meetings` has found when its loops reach these two numbers.
 spec fn are_listed_before(
   swinging: Wave,
   turning: Wave,
@@ -94,21 +99,6 @@ proof fn around_a_turn(
   spec pair = ((middle - reach).floor_mod(ticks_per_lap), (middle + reach).floor_mod(ticks_per_lap))
   claim is_meeting(swinging, turning, pair)
   claim swings_in(swinging, pair) == swings and turn_in(turning, pair) == turn
-
-  unfold are_swings_apart
-  unfold are_round_a_turn
-  unfold swings_in
-  unfold turn_in
-}
-
-proof fn numbers_are_in_range(swinging: Wave, turning: Wave, pair: (Tick, Tick)) {
-  require is_meeting(swinging, turning, pair)
-  claim 1 <= swings_in(swinging, pair) < swinging.frequency and 0 <= turn_in(turning, pair)
-
-  unfold are_swings_apart
-  unfold are_round_a_turn
-  unfold swings_in
-  unfold turn_in
 }
 
 proof fn numbers_name_one(swinging: Wave, turning: Wave, a: (Tick, Tick), b: (Tick, Tick)) {
@@ -117,14 +107,8 @@ proof fn numbers_name_one(swinging: Wave, turning: Wave, a: (Tick, Tick), b: (Ti
     and turn_in(turning, a) == turn_in(turning, b)
   claim a == b
 
-  prove ticks_in(a) == ticks_in(b) by {
-    unfold are_swings_apart
-    unfold swings_in
-    cases swinging.frequency
-  }
+  prove ticks_in(a) == ticks_in(b) by { cases swinging.frequency }
 
-  unfold are_round_a_turn
-  unfold turn_in
   cases turning.frequency
 }
 
@@ -133,10 +117,6 @@ proof fn listed_one_way_round(swinging: Wave, turning: Wave, first: Tick, second
   claim is_meeting(swinging, turning, (second, first))
   claim is_listed(swinging, turning, (first, second))
     != is_listed(swinging, turning, (second, first))
-
-  unfold are_swings_apart
-  unfold are_round_a_turn
-  unfold turn_in
 }
 
 // Two waves that are out of step are both level only if one swings and the other turns.
@@ -151,7 +131,10 @@ proof fn one_swings_and_one_turns(a: Wave, b: Wave, first: Tick, second: Tick) {
     or not (are_swings_apart(a, first, second) and are_swings_apart(b, first, second))
   claim not (are_round_a_turn(a, first, second) and are_round_a_turn(b, first, second))
 
+  // The first wave swings or turns.
   two_ways_to_be_level(a, first, second)
+
+  // So does the second, and they can't both do the same.
   two_ways_to_be_level(b, first, second)
   if are_swings_apart(a, first, second) and are_swings_apart(b, first, second) {
     only_one_swings(a, b, first, second)
@@ -209,15 +192,13 @@ proof fn no_two_of_a_kind(swinging: Wave, turning: Wave, a: Tick, b: Tick, c: Ti
   if are_swings_apart(swinging, b, c) and are_swings_apart(turning, b, c) {
     only_one_swings(swinging, turning, b, c)
   }
-
-  unfold are_swings_apart
-  unfold are_round_a_turn
 }
 
 spec fn is_paired(setting: Setting, pair: (Tick, Tick)) -> Bool {
   is_listed(setting.width, setting.height, pair) or is_listed(setting.height, setting.width, pair)
 }
 
+// Two instants that overlap in the picture are in just one of the two lists, just one way round.
 proof fn paired_once(setting: Setting, first: Tick, second: Tick) {
   require setting.touch() is none
   claim overlap(setting, first, second)
@@ -245,7 +226,6 @@ proof fn stacked_pairs_are_whole(setting: Setting, pairs: [(Tick, Tick)], found:
   claim is_whole(setting, found)
 
   prove every i in 0..found.size { is_crossing(setting, found[i]) } by {
-    prove pairs.has(pairs[i])
     paired_once(setting, pairs[i].0, pairs[i].1)
     one_is_in_front(setting, pairs[i].0, pairs[i].1)
   }
@@ -260,9 +240,7 @@ proof fn stacked_pairs_are_whole(setting: Setting, pairs: [(Tick, Tick)], found:
   prove every later in 0..found.size {
     every earlier in 0..later { share_no_instant(found[earlier], found[later]) }
   } by {
-    prove pairs.has(pairs[earlier]) and pairs.has(pairs[later]) and pairs[earlier] != pairs[later]
     paired_once(setting, pairs[later].0, pairs[later].1)
-    prove found[earlier] != found[later]
     others_share_no_instant(setting, found[earlier], found[later])
   }
 }
@@ -285,11 +263,8 @@ proof fn a_shared_factor_touches(a: Wave, b: Wave, third: Wave) {
   spec factor = a.frequency.gcd(b.frequency)
   spec middle = -third.phase * (ticks_per_degree / third.frequency)
   spec reach = half_lap / factor
-  prove a.frequency * reach % half_lap == 0 and b.frequency * reach % half_lap == 0 by {
-    cases factor
-  }
+  prove a.frequency * reach % half_lap == 0 and b.frequency * reach % half_lap == 0
 
-  prove angle(third, middle) == 0
   all_are_level(a, b, third, middle, reach)
 }
 
@@ -298,7 +273,6 @@ proof fn waves_in_step_touch(a: Wave, b: Wave, third: Wave) {
   require (a.frequency * b.phase - b.frequency * a.phase) % 180 == 0
   claim meet(a, b, third)
 
-  no_common_prime(a, b)
   spec x = inverse(a.frequency, b.frequency)
   turning_together(a, b, third, x, -(a.frequency * x / b.frequency))
 }
@@ -330,14 +304,11 @@ proof fn turning_together(a: Wave, b: Wave, third: Wave, x: Int, y: Int) {
   claim meet(a, b, third)
 
   spec middle = -ticks_per_degree * (x * a.phase + y * b.phase)
-  spec steps = (a.frequency * b.phase - b.frequency * a.phase) / 180
-  prove angle(a, middle) == half_lap * (-y * steps)
-  prove angle(b, middle) == half_lap * (x * steps)
   spec reach = half_lap / third.frequency
-  prove third.frequency * reach == half_lap
   all_are_level(a, b, third, middle, reach)
 }
 
+// There are two instants at which all three waves are level.
 spec fn meet(a: Wave, b: Wave, c: Wave) -> Bool {
   any first: Tick {
     any second: Tick {
@@ -369,8 +340,6 @@ proof fn level_on_either_side(wave: Wave, middle: Int, reach: Int) {
   require swings_or_turns(wave, middle, reach)
   claim level(wave, (middle - reach).floor_mod(ticks_per_lap))
     == level(wave, (middle + reach).floor_mod(ticks_per_lap))
-
-  cases wave.frequency
 }
 
 proof fn touching_is_exact(setting: Setting) {
