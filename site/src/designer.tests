@@ -1,4 +1,5 @@
 import test_tabs { BrowserTab, becomes_true, css, wait }
+import ./layout
 import ./samples { three_twist }
 import ./tabs { card_picture, color_on_card, open_with }
 
@@ -27,6 +28,22 @@ test "the words and the style are painted, and are still there after a reload" {
   expect tab.texts(css(".choices [aria-pressed=true]")) == ["Wreath", "Berry", "Frost"]
   expect tab.name_of(card_picture)
     == "A card of a wreath with knots whose determinants are 7. Tied up with love Emmy and Peter"
+}
+
+// The picture is kept while the words are typed, and mustn't be kept when the style changes.
+test "the picture is painted again for other paper or other bulbs" {
+  tab = open_with([three_twist()])
+  tab.click("Berry")
+  wait(50ms)
+  corner = color_on_card(tab, 15.0, 15.0)
+  expect (corner.r, corner.g, corner.b) == (0x45, 0x0f, 0x22)
+
+  place = layout.places(:tree, 1)[0]
+  festive = color_on_card(tab, place.x + place.radius, place.y)
+  tab.click("Frost")
+  wait(50ms)
+  frost = color_on_card(tab, place.x + place.radius, place.y)
+  expect festive.r > festive.b and frost.b > frost.r
 }
 
 test "words that are deleted leave nothing behind" {

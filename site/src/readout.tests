@@ -1,6 +1,7 @@
 // The figures here were worked out by a separate program. The page rounds its gaps down.
 import test_tabs { css }
-import ./tabs { click_on_ring, figures, headline, open_still, point_on_ring }
+import ./samples { setting_of }
+import ./tabs { click_on_ring, figures, headline, open_still, open_with, point_on_ring }
 
 with test_tabs
 
@@ -33,6 +34,15 @@ test "passing through itself to an equal determinant isn't called a change, or t
   expect tab.has_text(css("#verdict"), "doesn't prove that it's the same knot")
 }
 
+test "a determinant of 1 isn't taken to mean a plain loop" {
+  tab = open_with([setting_of((7, 5, 8), (230, 78, 192))])
+  tab.click("Put knot 1 on the dials")
+  tab.press_in("Depth phase", "up")
+  expect headline(tab) == "The determinant is still 1."
+  expect tab.texts(css("#verdict p span"))
+    == ["A plain loop's is 1 too, but so are some true knots'. Equal values prove nothing."]
+}
+
 test "a string that touches itself has no determinant, and the page says why" {
   tab = open_still()
   tab.press_in("Depth phase", "pagedown")
@@ -48,4 +58,24 @@ test "a narrow gap is flagged" {
   expect tab.count(css(".too-close")) == 0
   click_on_ring(tab, "Depth phase", 55.0)
   expect tab.texts(css(".too-close dd")) == ["18 mm"]
+}
+
+// The next two settings were found with the page's own measure, which clearance.tests checks.
+test "a gap of just 20 mm is wide enough" {
+  tab = open_still()
+  click_on_ring(tab, "Width phase", 19.0)
+  expect figures(tab)[2] == "20 mm" and tab.count(css(".too-close")) == 0
+  expect tab.is_enabled("Hang it on the card")
+}
+
+test "a gap that rounds down to nothing isn't shown as a touch" {
+  tab = open_still()
+  tab.click("Width frequency 8")
+  tab.click("Height frequency 9")
+  for (dial, degrees) in [("Width phase", 261.0), ("Height phase", 256.0), ("Depth phase", 26.0)] {
+    click_on_ring(tab, dial, degrees)
+  }
+
+  expect figures(tab)[0] != "–" and tab.texts(css(".too-close dd")) == ["< 2 mm"]
+  expect tab.is_disabled("Hang it on the card")
 }

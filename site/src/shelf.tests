@@ -16,7 +16,7 @@ test "knots are hung once each, and are still there after a reload" {
   tab.click(hang)
   tab.reload()
   expect collected(tab) == ["65", "25"]
-  expect tab.is_visible("Your card: 2 of 15")
+  expect tab.is_visible("Your card: 2 of 15") and tab.texts(css("h2 small")) == ["2 of 15"]
 }
 
 test "the page says why a knot can't be hung" {
@@ -83,11 +83,14 @@ test "two tabs can't both hang one determinant, even before they hear of each ot
 }
 
 test "a knot's tile shows that knot" {
-  tab = open_with([three_twist()])
-  tile = css(".tile canvas")
-  size = tab.bounding_box(tile).width
-  for point in strand.path(three_twist()).filter(it => it.x.abs() < 0.01 or it.y.abs() < 0.01) {
-    expect tab.color_at(tile, size * (0.5 + 0.376 * point.x), size * (0.5 - 0.376 * point.y)).r > 90
+  tab = open_with([stevedore(), three_twist()])
+  for (number, setting) in [(9, stevedore()), (7, three_twist())] {
+    tile = css("[aria-label='Put knot {number} on the dials'] canvas")
+    size = tab.bounding_box(tile).width
+    for point in strand.path(setting).filter(it => it.x.abs() < 0.01 or it.y.abs() < 0.01) {
+      expect tab.color_at(tile, size * (0.5 + 0.376 * point.x), size * (0.5 - 0.376 * point.y)).r
+        > 90
+    }
   }
 }
 

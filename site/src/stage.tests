@@ -57,6 +57,21 @@ test "a red ring marks the place where the string nearly touches itself" {
   expect color.r > 240 and color.g < 130 and color.b < 130
 }
 
+test "the red ring turns with the ornament" {
+  tab = open_still()
+  tab.click("Top")
+  click_on_ring(tab, "Depth phase", 55.0)
+  wait(50ms)
+  place = clearance.closest_pass(setting_of((3, 4, 7), (0, 30, 55))).place
+  size = tab.bounding_box(stage).width
+  color = tab.color_at(
+    stage,
+    size * (0.5 + 0.42 * place.x + 46.0 / 1200.0),
+    size * (0.5 + 0.42 * place.z),
+  )
+  expect color.r > 240 and color.g < 130 and color.b < 130
+}
+
 test "dragging a diagram lifts it back into space" {
   tab = open_still()
   tab.click("Top")
