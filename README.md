@@ -25,33 +25,49 @@ It's written in Stet, whose pages are experimental. It has been tried only in Ch
 ## The rules
 
 **The determinant is computed exactly from the crossing list.**
+- *Proved:* the crossing list is whole. It has every pair of instants at which the point has the same
+  width and height, each just once, and nothing else. The strand that's called the top is strictly in
+  front, and no three strands cross at one spot. There's no list just when the string touches itself.
+- *Where that stops:* instants are whole ticks, of which a lap has 907,200, and positions come from a
+  whole-number stand-in for the cosine. That the stand-in gives the cosine, and that nothing crosses
+  or touches between two ticks, is only tested, against floating point and slow searches.
 - *Proved:* the answer is the size of the determinant, by Laplace's definition, of the equations
   that the list gives, and each crossing is joined to the right arcs. It uses whole numbers alone.
-  If one overflowed, the page would stop with an error, and wouldn't show a wrong answer.
-- *Proved:* at each crossing that's listed, the two strands have just the same width and height, and
-  the one that's called the top isn't behind the other. That's shown for a whole-number stand-in for
-  the cosine.
-- *Only tested:* that the stand-in follows the cosine, that no crossing is missed or repeated, that
-  the equations are those of knot theory, and that nothing overflows. The tests try every usable
-  choice of frequencies, and compare with known knots, a slow search and the other two sides.
+- *Only tested:* that the equations are those of knot theory, and that the elimination ends without
+  overflowing. The tests try all 15,416 diagrams that the dials can reach, and each has to obey two
+  theorems and agree with the knot's other two sides. Some are compared with known knots too.
+- *Checked at run time:* an overflow would be an error, and never a wrong answer.
 - That bending a string never changes its determinant is a theorem, which is taken as given.
 
 **Two knots are called different only when their determinants differ, and equal values never count
 as proof of sameness.**
-- *Proved:* a comparison says "different" just when the determinants differ, and otherwise
-  "undecided". It has no way to say "the same". As the dials move, every change of determinant is
-  announced, and no change is announced between equal ones.
-- *Proved:* no two knots in a collection have the same determinant, and each knot's determinant is
-  the one that its own setting gives.
+- *Proved:* each knot's determinant comes from its own setting's whole crossing list. A comparison
+  says "different" just when the determinants differ, and otherwise "undecided". It has no way to say
+  "the same".
+- *Proved:* as the dials move, every change of determinant becomes news, and a move between equal
+  ones makes no news of a change. Earlier news may last through the same drag or held key, but the
+  next move to a knot after that replaces it. A string that touches itself is passed over.
+- *Proved:* no two knots in a collection have the same determinant. A surprise has none of theirs,
+  nor that of the knot that it's compared with, nor 1. That a surprise is ever found is only tested.
 
 **Settings where the string nearly touches itself are left out of the collection.**
 - *Proved:* every collected knot has a measured gap of at least 20 mm. Any knot that has such a gap
-  and a new determinant is accepted, while there's room.
-- *Only tested:* the measuring itself, which uses floating point and rounds down, and the
-  whole-number test for a string that touches itself exactly.
+  and a new determinant is accepted, while there's room. A knot or a random setting is turned down
+  only for the reason that's given.
+- *Only tested:* the measuring itself, which uses floating point. On random settings, it's never
+  above what another search finds, and is less than 1.5 mm below.
 
-Only settings are saved or sent, so a saved or linked card is held to the same rules when it's opened.
-What the page writes and draws is only tested, by reading back its figures, lists and pixels.
+**A saved or linked card is held to the same rules, and loses nothing that keeps them.**
+- *Proved:* when settings are opened, their knots are hung in order. One is left off only if it
+  touches or nearly does, an earlier knot has its determinant, or the card is full. So a collection's
+  own settings give back all of it, in its order. A link reads back as the settings, words and style
+  that it was written from.
+- *Only tested:* the browser's storage and address, and the edits that hanging, taking down,
+  reordering and Undo make to the saved settings.
+
+The proofs are about calls that return, and say nothing of what the page writes or draws. That's only
+tested, by reading back its text, some of its pixels, and the words and numbers that it paints on the
+card and the diagrams. Of the saved picture, only the name and the size are read back.
 
 ## Decisions
 
@@ -60,16 +76,20 @@ What the page writes and draws is only tested, by reading back its figures, list
 - Frequencies run from 2 to 9, since a wave of frequency 1 never ties a knot. Phases are whole degrees.
 - A card holds 15 knots. They have no names, because a determinant can't tell which knot one is.
 - A string that nearly touches itself still has its exact determinant shown. One that touches has none.
+- A diagram leaves out a crossing's number where there's no room for it, and has no numbers above 60
+  crossings. The table always has them all.
 
 ## The code
 
-It's all in site/src, and each file's tests are beside it.
+It's all in site/src, and each file's tests are beside it. atlas.tests tries every diagram, by taking
+one setting from each region of phases. slow/count_diagrams.stet counts them another way, which takes
+minutes of processor time, so run it by hand after a change to the crossing list.
 
 | Job | Files |
 |-|-|
-| The rules | waves, crossings, diagram, matrix (with its proof in laplace), clearance, knot, watch, collection, hunt, link |
+| The rules | waves, crossings (with its proof in proofs/), diagram, matrix (with its proof in laplace), clearance, knot, watch, collection, hunt, link |
 | Shapes to draw | space, sides, strand, scene, flat, design, layout |
-| Painting on a canvas | paint/ |
+| Painting on a canvas | paint/, whose words go through the port `Lettering` so that tests can read them |
 | State | workshop, keeping |
 | Views | app, stage, dials, readout, working, shelf, collector, card, designer, sharing |
 
