@@ -52,8 +52,8 @@ as proof of sameness.**
 
 **Settings where the string nearly touches itself are left out of the collection.**
 - *Proved:* every collected knot has a measured gap of at least 20 mm. Any knot that has such a gap
-  and a new determinant is accepted, while there's room. A knot or a random setting is turned down
-  only for the reason that's given.
+  and a new determinant is accepted, while there's room. The checks on a knot or a random setting
+  give a true reason for each refusal.
 - *Only tested:* the measuring itself, which uses floating point. On random settings, it's never
   above what another search finds, and is less than 1.5 mm below.
 

@@ -103,6 +103,11 @@ test "the exact test for touching agrees with the search, for any setting" (sett
   if setting.touch() is not none { expect closest_pass(setting).millimeters == 0 }
 }
 
+test "a string that isn't said to touch itself has some gap" (seed: u32) {
+  setting = likely_knot(seed)
+  expect (setting.touch() is none) == (nearest_by_sliding(setting) > 0.1)
+}
+
 test "the place of a touch is on the string" {
   setting = setting_of((3, 2, 7), (60, 11, 20))
   place = closest_pass(setting).place
