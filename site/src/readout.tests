@@ -27,6 +27,32 @@ test "a drag past a mark changes the knot, and the news lasts until the next mov
   expect headline(tab) == "The determinant is still 25."
 }
 
+// The drag begins on the knob, in the middle of the dial, or where the string touches itself.
+test "news of a change doesn't last into the next drag, wherever that begins" {
+  tab = open_still()
+  click_on_ring(tab, "Depth phase", 110.0)
+  expect headline(tab) == "The knot has changed!"
+  match each(some(110.0), none, some(120.0)) {
+    some(degrees) => point_on_ring(tab, "Depth phase", degrees)
+    none => tab.point_at("Depth phase", 0.0, 0.0)
+  }
+
+  tab.pointer_down()
+  point_on_ring(tab, "Depth phase", 112.0)
+  expect headline(tab) == "The determinant is still 25."
+}
+
+test "news of a change doesn't come back when a held key goes through a touch" {
+  tab = open_still()
+  click_on_ring(tab, "Depth phase", 119.0)
+  expect headline(tab) == "The knot has changed!"
+  tab.focus("Depth phase")
+  tab.key_down("up")
+  expect headline(tab) == "The string touches itself."
+  tab.key_repeat("up")
+  expect headline(tab) == "The determinant is still 25."
+}
+
 test "passing through itself to an equal determinant isn't called a change, or the same knot" {
   tab = open_still()
   click_on_ring(tab, "Depth phase", 160.0)
