@@ -45,8 +45,9 @@ as proof of sameness.**
   says "different" just when the determinants differ, and otherwise "undecided". It has no way to say
   "the same".
 - *Proved:* as the dials move, every change of determinant becomes news, and a move between equal
-  ones makes no news of a change. Earlier news may last through the same drag or held key, but the
-  next move to a knot after that replaces it. A string that touches itself is passed over.
+  ones makes no news of a change. News lasts through the drag or held key that made it, and the
+  next move to a knot after that replaces it. A string that touches itself is passed over. Telling
+  where a drag or a key press begins is only tested.
 - *Proved:* no two knots in a collection have the same determinant. A surprise has none of theirs,
   nor that of the knot that it's compared with, nor 1. That a surprise is ever found is only tested.
 

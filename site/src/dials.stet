@@ -64,7 +64,9 @@ view PhaseRing(axis: Axis) {
   fn grab(event: PointerEvent) {
     if event.button != 0 { return }
     @holder = event.id
-    if bearing(event) is some(degrees) { turn_to(degrees, false) }
+
+    // A press in the middle turns nothing, but it still begins a gesture.
+    turn_to(bearing(event) else @wave.phase, false)
   }
 
   fn follow(event: PointerEvent) {

@@ -53,6 +53,16 @@ test "news of a change doesn't come back when a held key goes through a touch" {
   expect headline(tab) == "The determinant is still 25."
 }
 
+test "news of a change lasts while the key that made it is held" {
+  tab = open_still()
+  click_on_ring(tab, "Depth phase", 97.0)
+  tab.focus("Depth phase")
+  tab.key_down("up")
+  tab.key_repeat("up")
+  expect tab.attribute("Depth phase", "aria-valuenow") == "99"
+  expect tab.has_text(css("#verdict"), "from 65 to 25,")
+}
+
 test "passing through itself to an equal determinant isn't called a change, or the same knot" {
   tab = open_still()
   click_on_ring(tab, "Depth phase", 160.0)
