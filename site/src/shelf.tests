@@ -1,7 +1,7 @@
 import test_tabs { css }
 import ./samples { near_miss, setting_of, square_knot, stevedore, three_twist }
 import ./strand
-import ./tabs { click_on_ring, collected, figures, headline, open_still, open_with }
+import ./tabs { click_on_ring, collected, figures, headline, open_still, open_with, save_elsewhere }
 
 with test_tabs
 
@@ -100,4 +100,13 @@ test "a saved setting that was left out doesn't come in when the knots are reord
   expect collected(tab) == ["7", "9"]
   tab.click("Put knot 9 on the dials")
   expect tab.texts(css(".dial h2 span")) == ["86°", "11°", "0°"]
+}
+
+test "Undo brings back all that was taken down, even a knot that this tab hadn't heard of" {
+  tab = open_with([three_twist()])
+  save_elsewhere(tab, [three_twist(), stevedore()], is_heard: false)
+  tab.click("Take all down")
+  expect collected(tab).is_empty()
+  tab.click("Undo")
+  expect collected(tab) == ["7", "9"]
 }

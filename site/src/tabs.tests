@@ -30,10 +30,16 @@ pub fn headline(tab: BrowserTab) -> Text { tab.texts(css("#verdict strong")).joi
 // The determinants in the collection, in order.
 pub fn collected(tab: BrowserTab) -> List<Text> { tab.texts(css(".tile .open span")) }
 
+// Saves these settings as another tab would. A tab that's frozen meanwhile doesn't hear of it.
+pub fn save_elsewhere(tab: BrowserTab, settings: [Setting], is_heard: Bool = true) {
+  saved = "\{\"settings\":{json.encode<List<Setting>>(settings)}}"
+  tab.store(:local, "knots", saved, is_heard: is_heard)
+}
+
 // Opens the page in a browser that has these settings saved.
 pub fn open_with(settings: [Setting]) -> BrowserTab {
   tab = open_still()
-  tab.store(:local, "knots", "\{\"settings\":{json.encode<List<Setting>>(settings)}}")
+  save_elsewhere(tab, settings)
   tab.reload()
   tab
 }
