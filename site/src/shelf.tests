@@ -2,6 +2,7 @@ import test_tabs { css }
 import ./samples { near_miss, setting_of, square_knot, stevedore, three_twist }
 import ./strand
 import ./tabs { click_on_ring, collected, figures, headline, open_still, open_with, save_elsewhere }
+import ./waves { Setting }
 
 with test_tabs
 
@@ -109,4 +110,26 @@ test "Undo brings back all that was taken down, even a knot that this tab hadn't
   expect collected(tab).is_empty()
   tab.click("Undo")
   expect collected(tab) == ["7", "9"]
+}
+
+// What the page shows after a click, and after Undo if that's offered, when another tab has saved.
+fn aftermath(control: Str, elsewhere: [Setting], is_heard: Bool) -> List<List<Text>> {
+  tab = open_with([three_twist(), stevedore()])
+  save_elsewhere(tab, elsewhere, is_heard: is_heard)
+  tab.click(control)
+  var shown = [collected(tab), tab.texts(css(".toasts"))].list()
+  if tab.is_visible("Undo") { tab.click("Undo") }
+  shown.extend([collected(tab), tab.texts(css(".toasts"))])
+  tab.close()
+  shown
+}
+
+test "a tab that missed another's save does just what it would have done had it heard" {
+  set_time_limit(120s)
+  control = each(hang, "Take down knot 7", "Take down knot 9", "Take all down")
+  elsewhere: List<Setting> = each(
+    [setting_of((5, 7, 9), (10, 30, 0)), three_twist(), stevedore()],
+    [stevedore(), three_twist()],
+  )
+  expect aftermath(control, elsewhere, false) == aftermath(control, elsewhere, true)
 }
