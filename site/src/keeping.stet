@@ -12,10 +12,11 @@ Saved is Json
 
 live saved = storage.slot("knots", Saved {})
 
+// This lags behind if the tab has missed another's save. So each edit, and what it keeps for Undo,
+// goes by the newest settings, which `change` hands it.
 pub live kept = Collection(@saved.value.settings)
 
-// Returns false if the collection refuses the knot. Another tab may just have added to it, so this
-// asks the newest saved one.
+// Returns false if the collection refuses the knot.
 pub fn hang(knot: Knot, position: Size = collection.capacity) -> ignorable Bool {
   @saved.change(it => {
     var newest = Collection(it.settings)
@@ -37,22 +38,27 @@ pub fn reorder(move: sortable.Move<Setting>) {
 pub action take_down(knot: Knot) {
   overlap if running
 
-  position = @kept.settings().find(knot.setting) else return
-  @saved.change(it => {
-    it.settings = Collection(it.settings).settings()
-    it.settings.retain(setting => setting != knot.setting)
-  })
-
+  position = remove(knot.setting) else return
   if await toasts.show_with_button("Took down knot {knot.determinant.with_commas()}.", "Undo") {
     put_back([knot], position)
   }
 }
 
+// Returns where the setting was, or none if it had gone already.
+fn remove(setting: Setting) -> Size? {
+  @saved.change(it => {
+    it.settings = Collection(it.settings).settings()
+    position = it.settings.find(setting)
+    it.settings.retain(other => other != setting)
+    position
+  })
+}
+
 pub action clear() {
   overlap if running
 
-  knots = copy @kept.knots
-  @saved.set(Saved {})
+  knots = Collection(@saved.change(it => replace(edit it.settings, []))).knots
+  if knots.is_empty() { return }
   if await toasts.show_with_button("Took down {knots.size.with_noun("knot", "knots")}.", "Undo") {
     put_back(knots, 0)
   }

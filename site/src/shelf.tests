@@ -133,3 +133,8 @@ test "a tab that missed another's save does just what it would have done had it 
   )
   expect aftermath(control, elsewhere, false) == aftermath(control, elsewhere, true)
 }
+
+test "no Undo is offered for knots that another tab had taken down already" {
+  control = each("Take down knot 7", "Take all down")
+  expect aftermath(control, [], false) == [[], [""], [], [""]]
+}
