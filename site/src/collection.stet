@@ -94,6 +94,7 @@ pub fn Collection.add(edit self, candidate: Knot) -> Refusal? {
   spec is_new = every it in old @knots { it.determinant != candidate.determinant }
   claim (result is none)
     == (is_new and candidate.pass.millimeters >= 20 and old @knots.size < capacity)
+  claim result == (old self).refusal(candidate)
   claim if result is none {
     identical(@knots, old @knots + [candidate])
   } else {

@@ -2,9 +2,10 @@
 import icons { Icon }
 import random
 import ./collection { capacity }
-import ./hunt { Tally }
+import ./hunt { Outcome, Tally }
 import ./keeping
 import ./shelf { Shelf }
+import ./waves { Setting }
 import ./workshop
 
 // A card usually fills within two hundred tries. The limit is for when nothing can be saved.
@@ -14,13 +15,25 @@ var tally: Tally? = none
 
 fn fresh_rng() -> random.Rng { random.new(Random.bytes(8).load_le64(0)) }
 
+fn try_to_keep(setting: Setting) -> Outcome {
+  // The tally gives only a reason that the judge or the card gave, and what it calls kept was hung.
+  claim match result {
+    :found(_) => keeping.hang returned none
+    :too_close => hunt.judge returned :too_close
+    :not_new => hunt.judge returned :not_new or keeping.hang returned some(:determinant_taken)
+  }
+
+  outcome = hunt.judge(setting, keeping.kept)
+  if outcome is :found(new) and keeping.hang(new) is not none { return :not_new }
+  outcome
+}
+
 action collect() {
   skip if running
 
   var rng = fresh_rng(), so_far = Tally {}
   while not keeping.kept.is_full() and so_far.tried() < most_tries {
-    var outcome = hunt.judge(hunt.random_setting(edit rng), keeping.kept)
-    if outcome is :found(new) and not keeping.hang(copy new) { outcome = :not_new }
+    outcome = try_to_keep(hunt.random_setting(edit rng))
     so_far.count(outcome)
     @tally = so_far
 

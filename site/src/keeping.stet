@@ -3,7 +3,7 @@ import json { Json }
 import storage
 import extra/sortable
 import widgets/toasts
-import ./collection { Collection }
+import ./collection { Collection, Refusal }
 import ./knot { Knot }
 import ./waves { Setting }
 
@@ -16,14 +16,17 @@ live saved = storage.slot("knots", Saved {})
 // goes by the newest settings, which `change` hands it.
 pub live kept = Collection(@saved.value.settings)
 
-// Returns false if the collection refuses the knot.
-pub fn hang(knot: Knot, position: Size = collection.capacity) -> ignorable Bool {
+// Returns why the collection refused the knot, or none if it was hung.
+pub fn hang(knot: Knot, position: Size = collection.capacity) -> ignorable Refusal? {
   @saved.change(it => {
     var newest = Collection(it.settings)
     it.settings = newest.settings()
-    if newest.add(knot) is not none { return false }
-    it.settings.insert(min(position, it.settings.size), knot.setting)
-    true
+    refusal = newest.add(knot)
+    if refusal is none {
+      it.settings.insert(min(position, it.settings.size), knot.setting)
+    }
+
+    refusal
   })
 }
 
@@ -68,7 +71,7 @@ pub action clear() {
 fn put_back(knots: [Knot], position: Size) {
   var restored = 0
   for knot in knots {
-    if hang(knot, position: position + restored) { restored += 1 }
+    if hang(knot, position: position + restored) is none { restored += 1 }
   }
 
   if restored < knots.size {
