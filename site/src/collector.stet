@@ -8,24 +8,32 @@ import ./shelf { Shelf }
 import ./waves { Setting }
 import ./workshop
 
-// A card usually fills within two hundred tries. The limit is for when nothing can be saved.
+// A card usually fills within two hundred tries. The limit makes sure that the search ends.
 const most_tries = 2000
 
 var tally: Tally? = none
 
 fn fresh_rng() -> random.Rng { random.new(Random.bytes(8).load_le64(0)) }
 
-fn try_to_keep(setting: Setting) -> Outcome {
+// Returns none if there's no room. Another tab may have changed the card since this one last heard.
+fn try_to_keep(setting: Setting) -> Outcome? {
   // The tally gives only a reason that the judge or the card gave, and what it calls kept was hung.
   claim match result {
-    :found(_) => keeping.hang returned none
-    :too_close => hunt.judge returned :too_close
-    :not_new => hunt.judge returned :not_new or keeping.hang returned some(:determinant_taken)
+    some(:found(_)) => keeping.hang returned none
+    some(:too_close) =>
+      hunt.judge returned :too_close or keeping.hang returned some(:nearly_touches)
+    some(:not_new) => hunt.judge returned :not_new or keeping.hang returned some(:determinant_taken)
+    none => keeping.hang returned some(:full)
   }
 
   outcome = hunt.judge(setting, keeping.kept)
-  if outcome is :found(new) and keeping.hang(new) is not none { return :not_new }
-  outcome
+  :found(new) = outcome else return outcome
+  match keeping.hang(new) {
+    none => outcome
+    some(:nearly_touches) => :too_close
+    some(:determinant_taken) => :not_new
+    some(:full) => none
+  }
 }
 
 action collect() {
@@ -33,7 +41,7 @@ action collect() {
 
   var rng = fresh_rng(), so_far = Tally {}
   while not keeping.kept.is_full() and so_far.tried() < most_tries {
-    outcome = try_to_keep(hunt.random_setting(edit rng))
+    outcome = try_to_keep(hunt.random_setting(edit rng)) else return
     so_far.count(outcome)
     @tally = so_far
 
