@@ -11,6 +11,19 @@ has changed. Then it hangs provably different knots on a holiday card.
 
 It's written in Stet, whose pages are experimental. It has been tried only in Chromium.
 
+## Open questions
+
+SPEC.md doesn't say how work is saved or undone. This is what the page does now.
+
+- **Should Undo win over newer knots?** It never pushes one out, and is offered once, for ten
+  seconds. So after Take all down and Collect, Undo finds the card full, and says that the old knots
+  couldn't go back. They're then gone. It could swap the two cards instead.
+- **Should Undo keep the order whichever is pressed first?** A knot goes back to its old position. So
+  if several are taken down, their order comes back only if the newest is undone first.
+- **Should one unreadable setting empty the card?** If saved knots were edited by hand or by another
+  version, and one is out of the dials' range, the card opens bare with no notice. The old text stays
+  in the browser, as "knots.unread". The page could keep the readable knots instead.
+
 ## How to use it
 
 - **Turn the dials.** Drag a ring, or use the arrow keys, to set a wave's phase. At each mark the
@@ -64,7 +77,8 @@ as proof of sameness.**
   own settings give back all of it, in its order. A link reads back as the settings, words and style
   that it was written from.
 - *Only tested:* the browser's storage and address, and the edits that hanging, taking down,
-  reordering and Undo make to the saved settings.
+  reordering and Undo make to the saved settings. Each edit is made to the newest saved card, even in
+  a tab that has missed another's save. Of two saves a few milliseconds apart, one may be lost.
 
 The proofs are about calls that return, and say nothing of what the page writes or draws. That's only
 tested, by reading back its text, some of its pixels, and the words and numbers that it paints on the
