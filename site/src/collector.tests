@@ -1,5 +1,5 @@
 import test_tabs { becomes_true, css, wait }
-import ./samples { setting_of, three_twist }
+import ./samples { rarest, three_twist }
 import ./tabs { collected, figures, headline, open_still, open_with, save_elsewhere }
 
 with test_tabs
@@ -45,28 +45,11 @@ test "the first setting that's tried for an empty card is either kept or too clo
   }
 }
 
-// These have the fifteen rarest determinants, and the first knot that the page finds has another.
+// The first knot that the page finds has none of the rarest determinants.
 test "a new knot that finds the card filled by another tab isn't said to be one that you had" {
   tab = open_still()
   tab.set_frame_rate(4)
-  rarest = [
-    setting_of((9, 7, 8), (147, 85, 60)),
-    setting_of((7, 4, 9), (181, 162, 17)),
-    setting_of((8, 9, 7), (130, 226, 167)),
-    setting_of((9, 7, 8), (107, 213, 202)),
-    setting_of((9, 5, 8), (191, 136, 201)),
-    setting_of((5, 7, 8), (153, 131, 218)),
-    setting_of((5, 7, 9), (6, 236, 180)),
-    setting_of((9, 7, 4), (62, 244, 132)),
-    setting_of((5, 6, 7), (147, 205, 143)),
-    setting_of((5, 9, 8), (230, 41, 53)),
-    setting_of((5, 7, 4), (120, 213, 125)),
-    setting_of((6, 7, 5), (204, 21, 294)),
-    setting_of((7, 4, 3), (287, 33, 333)),
-    setting_of((4, 9, 5), (140, 97, 258)),
-    setting_of((8, 5, 7), (223, 189, 235)),
-  ]
-  save_elsewhere(tab, rarest, is_heard: false)
+  save_elsewhere(tab, rarest(), is_heard: false)
   tab.click(start)
   expect becomes_true(5s, () => tab.is_visible(start))
   expect collected(tab).size == 15

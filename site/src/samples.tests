@@ -45,3 +45,28 @@ pub fn tied(setting: Setting) -> Knot { knot.tie(setting) else panic("the sample
 
 // Its determinant is 1,025, and its string passes within 10 mm of itself.
 pub fn near_miss() -> Setting { setting_of((5, 6, 7), (13, 50, 0)) }
+
+// Both have the determinant 65. The dials start at the first.
+pub fn starting_65() -> Setting { setting_of((3, 4, 7), (0, 30, 75)) }
+pub fn other_65() -> Setting { setting_of((3, 4, 7), (6, 40, 0)) }
+
+// A full card, of the fifteen rarest determinants.
+pub fn rarest() -> List<Setting> {
+  [
+    setting_of((9, 7, 8), (147, 85, 60)),
+    setting_of((7, 4, 9), (181, 162, 17)),
+    setting_of((8, 9, 7), (130, 226, 167)),
+    setting_of((9, 7, 8), (107, 213, 202)),
+    setting_of((9, 5, 8), (191, 136, 201)),
+    setting_of((5, 7, 8), (153, 131, 218)),
+    setting_of((5, 7, 9), (6, 236, 180)),
+    setting_of((9, 7, 4), (62, 244, 132)),
+    setting_of((5, 6, 7), (147, 205, 143)),
+    setting_of((5, 9, 8), (230, 41, 53)),
+    setting_of((5, 7, 4), (120, 213, 125)),
+    setting_of((6, 7, 5), (204, 21, 294)),
+    setting_of((7, 4, 3), (287, 33, 333)),
+    setting_of((4, 9, 5), (140, 97, 258)),
+    setting_of((8, 5, 7), (223, 189, 235)),
+  ]
+}

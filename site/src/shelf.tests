@@ -55,7 +55,7 @@ test "Undo puts a knot back in its place" {
   tab.click("Take down knot 7")
   tab.click(hang)
   tab.click("Undo")
-  expect collected(tab) == ["7", "9", "65"]
+  expect collected(tab) == ["7", "9", "65"] and tab.texts(css(".toasts")) == [""]
 }
 
 test "Undo doesn't bring back a determinant that has been taken since" {

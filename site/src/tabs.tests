@@ -36,6 +36,11 @@ pub fn save_elsewhere(tab: BrowserTab, settings: [Setting], is_heard: Bool = tru
   tab.store(:local, "knots", saved, is_heard: is_heard)
 }
 
+// The settings that are saved, in order.
+pub fn saved_settings(tab: BrowserTab) -> List<Setting> {
+  json.parse(tab.stored(:local, "knots") else "").at("settings").decode<List<Setting>>()
+}
+
 // Opens the page in a browser that has these settings saved.
 pub fn open_with(settings: [Setting]) -> BrowserTab {
   tab = open_still()

@@ -1,0 +1,82 @@
+import test_tabs { BrowserTab, becomes_true, css, wait }
+import ./samples { other_65, rarest, starting_65, stevedore, three_twist, tied }
+import ./tabs { collected, open_with, save_elsewhere, saved_settings }
+
+with test_tabs
+
+const hang_it = "Hang it on the card"
+
+fn messages(tab: BrowserTab) -> List<Text> { tab.texts(css(".toasts")).filter(it => it != "") }
+
+fn numbers(settings: [Setting]) -> List<Text> {
+  settings.map(it => "{tied(it).determinant.with_commas()}")
+}
+
+// Whether the page shows these knots, and has saved these very settings for them.
+fn has_card(tab: BrowserTab, settings: [Setting]) -> Bool {
+  collected(tab) == numbers(settings) and saved_settings(tab) == settings
+}
+
+test "Undo brings back a whole card after Collect has filled it, and can be undone in turn" {
+  set_time_limit(120s)
+  mine = [three_twist(), stevedore(), starting_65()].list()
+  tab = open_with(mine)
+  tab.set_frame_rate(4)
+  tab.click("Take all down")
+  tab.click("Collect from random settings")
+  expect becomes_true(9s, () => tab.is_visible("Collect from random settings"))
+  found = saved_settings(tab)
+  expect found.size == 15
+
+  tab.click("Undo")
+  expect has_card(tab, mine + found.filter(it => tied(it).determinant is not (7 | 9 | 65))[..12])
+  expect messages(tab) == ["Took down 3 knots to make room. Undo ×"]
+  tab.click("Undo")
+  expect has_card(tab, found)
+  expect messages(tab) == ["Took down 3 knots to make room. Undo ×"]
+}
+
+test "a later knot gives way to a returning one that has its determinant" {
+  tab = open_with([three_twist(), other_65(), stevedore()])
+  tab.click("Take all down")
+  tab.click(hang_it)
+  tab.click("Undo")
+  expect has_card(tab, [three_twist(), other_65(), stevedore()])
+  expect messages(tab) == ["Took down 1 knot to make room. Undo ×"]
+  tab.click("Undo")
+  expect has_card(tab, [starting_65(), three_twist(), stevedore()])
+  expect messages(tab) == ["Took down 1 knot to make room. Undo ×"]
+
+  tab.set_frame_rate(4)
+  wait(9s)
+  expect tab.is_visible("Undo")
+  wait(2s)
+  expect messages(tab).is_empty()
+}
+
+test "on a full card the later knot gives way, even at the front or from another tab" {
+  set_time_limit(120s)
+  full = rarest()
+  tab = open_with(full)
+  tab.click("Take down knot {numbers(full)[2]}")
+  later_first = [starting_65()] + full[..2] + full[3..]
+  if each(true, false) {
+    tab.click(hang_it)
+    tab.drag("Put knot 65 on the dials", css(".sortable-row:first-child .sortable-handle"))
+    expect has_card(tab, later_first)
+  } else {
+    save_elsewhere(tab, later_first, is_heard: false)
+  }
+
+  tab.click("Undo")
+  expect has_card(tab, full)
+  expect messages(tab) == ["Took down 1 knot to make room. Undo ×"]
+}
+
+test "a knot that was hung again just moves to its old position" {
+  tab = open_with([starting_65(), three_twist()])
+  tab.click("Take down knot 65")
+  tab.click(hang_it)
+  tab.click("Undo")
+  expect has_card(tab, [starting_65(), three_twist()]) and messages(tab).is_empty()
+}
