@@ -105,3 +105,20 @@ pub fn Collection.add(edit self, candidate: Knot) -> Refusal? {
   if refusal is none { @knots.push(candidate) }
   refusal
 }
+
+pub fn Collection.has(self, candidate: Knot) -> Bool {
+  claim result == any it in @knots { it.setting == candidate.setting }
+
+  @knots.any(it => it.setting == candidate.setting)
+}
+
+// The knot goes at the end if the collection is too short for that position.
+pub fn Collection.insert(edit self, position: Size, candidate: Knot) {
+  require @refusal(candidate) is none
+
+  @knots.insert(min(position, @knots.size), candidate)
+}
+
+pub fn Collection.filter(self, stays: pure fn(Knot) -> Bool) -> Collection {
+  Collection { knots: @knots.filter(stays) }
+}

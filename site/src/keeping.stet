@@ -5,6 +5,7 @@ import extra/sortable
 import widgets/toasts
 import ./collection { Collection, Refusal }
 import ./knot { Knot }
+import ./undo { TakeDown }
 import ./waves { Setting }
 
 data Saved { settings: List<Setting> = [] }
@@ -17,15 +18,11 @@ live saved = storage.slot("knots", Saved {})
 pub live kept = Collection(@saved.value.settings)
 
 // Returns why the collection refused the knot, or none if it was hung.
-pub fn hang(knot: Knot, position: Size = collection.capacity) -> ignorable Refusal? {
+pub fn hang(knot: Knot) -> ignorable Refusal? {
   @saved.change(it => {
     var newest = Collection(it.settings)
-    it.settings = newest.settings()
     refusal = newest.add(knot)
-    if refusal is none {
-      it.settings.insert(min(position, it.settings.size), knot.setting)
-    }
-
+    it.settings = newest.settings()
     refusal
   })
 }
@@ -41,44 +38,38 @@ pub fn reorder(move: sortable.Move<Setting>) {
 pub action take_down(knot: Knot) {
   overlap if running
 
-  position = remove(knot.setting) else return
-  if await toasts.show_with_button("Took down knot {knot.determinant.with_commas()}.", "Undo") {
-    put_back([knot], position)
-  }
-}
-
-// Returns where the setting was, or none if it had gone already.
-fn remove(setting: Setting) -> Size? {
-  @saved.change(it => {
-    it.settings = Collection(it.settings).settings()
-    position = it.settings.find(setting)
-    it.settings.retain(other => other != setting)
-    position
-  })
+  taken = swap_card(card => card.filter(it => it.setting != knot.setting))
+  await offer_undo(taken, "Took down knot {knot.determinant.with_commas()}.")
 }
 
 pub action clear() {
   overlap if running
 
-  knots = Collection(@saved.change(it => replace(edit it.settings, []))).knots
-  if knots.is_empty() { return }
-  if await toasts.show_with_button("Took down {knots.size.with_noun("knot", "knots")}.", "Undo") {
-    put_back(knots, 0)
-  }
+  taken = swap_card(_ => Collection([]))
+  await offer_undo(taken, "Took down {count_of(taken)}.")
 }
 
-// Undoing never pushes out a knot that has been hung since.
-fn put_back(knots: [Knot], position: Size) {
-  var restored = 0
-  for knot in knots {
-    if hang(knot, position: position + restored) is none { restored += 1 }
-  }
-
-  if restored < knots.size {
-    lost = (knots.size - restored).with_noun("knot", "knots")
+// Nothing is offered if no knot went, as when another tab got there first.
+fn offer_undo(take_down: TakeDown, message: Str) {
+  if take_down.knots().is_empty() or not await toasts.show_with_button(message, "Undo") { return }
+  card = swap_card(newest => take_down.undone(newest)).after
+  lost = take_down.knots().count(it => not card.has(it))
+  if lost > 0 {
     toasts.show(
-      "{lost} couldn't go back, since the card is full or has the same determinant.",
+      "{lost.with_noun("knot", "knots")} couldn't go back, since the card is full or has the same determinant.",
       kind: :warning,
     )
   }
+}
+
+fn count_of(taken: TakeDown) -> Text { taken.knots().size.with_noun("knot", "knots") }
+
+// Saves another card in place of the newest, and returns what that took down.
+fn swap_card(next: pure fn(Collection) -> Collection) -> TakeDown {
+  @saved.change(it => {
+    before = Collection(it.settings)
+    after = next(before)
+    it.settings = after.settings()
+    TakeDown { before, after }
+  })
 }
