@@ -13,13 +13,8 @@ It's written in Stet, whose pages are experimental. It has been tried only in Ch
 
 ## Open questions
 
-SPEC.md doesn't say how work is saved or undone. This is what the page does now.
+SPEC.md doesn't say how work is saved. This is what the page does now.
 
-- **Should Undo win over newer knots?** It never pushes one out, and is offered once, for ten
-  seconds. So after Take all down and Collect, Undo finds the card full, and says that the old knots
-  couldn't go back. They're then gone. It could swap the two cards instead.
-- **Should Undo keep the order whichever is pressed first?** A knot goes back to its old position. So
-  if several are taken down, their order comes back only if the newest is undone first.
 - **Should one unreadable setting empty the card?** If saved knots were edited by hand or by another
   version, and one is out of the dials' range, the card opens bare with no notice. The old text stays
   in the browser, as "knots.unread". The page could keep the readable knots instead.
@@ -31,7 +26,8 @@ SPEC.md doesn't say how work is saved or undone. This is what the page does now.
 - **Look at it.** Drag the lights to turn them. Front, Side and Top show the knot as three flat
   diagrams, which have different crossings and the same determinant.
 - **Collect.** Hang the knot that's on the dials, or let the page try random settings. Drag the
-  collected knots into order, or click one to put it back on the dials.
+  collected knots into order, or click one to put it back on the dials. Taking knots down offers
+  Undo for ten seconds.
 - **Send it.** Choose the card's words and style, and save it as a picture or copy a link. Your
   knots and your card are kept in your browser, and a link holds its whole card.
 
@@ -80,6 +76,20 @@ as proof of sameness.**
   reordering and Undo make to the saved settings. Each edit is made to the newest saved card, even in
   a tab that has missed another's save. Of two saves a few milliseconds apart, one may be lost.
 
+**Undo brings back every knot that it names. It takes down only later knots, no more than it has to,
+and offers them back.** A *later* knot is one that's on the card now, and whose setting wasn't on it
+just before that take-down. It may have been hung in another tab.
+- *Proved:* on any card, each knot comes back with its own setting, and no other appears. A knot
+  gives way only if it's later, and either has a returning knot's determinant or the card ends up
+  full. The card then has at most 15 knots, no two with one determinant, and none that nearly
+  touches itself. Working this out never panics.
+- *Only tested,* against a plain model: when room is short, the later knot nearest the end goes
+  first. The returning knots go to their old positions, first to last, or to the end if the card is
+  too short, and the others keep their order. One that was hung again with the same setting just moves.
+- *Only tested:* that the page remembers the right card for each Undo, and what it says. If knots
+  gave way, that's "Took down 3 knots to make room.", with an Undo that follows these same rules. If
+  none did, there's no message.
+
 The proofs are about calls that return, and say nothing of what the page writes or draws. That's only
 tested, by reading back its text, some of its pixels, and the words and numbers that it paints on the
 card and the diagrams. Of the saved picture, only the name and the size are read back.
@@ -90,6 +100,8 @@ card and the diagrams. Of the saved picture, only the name and the size are read
   Points that are less than half a swing of the fastest wave apart count as neighbors.
 - Frequencies run from 2 to 9, since a wave of frequency 1 never ties a knot. Phases are whole degrees.
 - A card holds 15 knots. They have no names, because a determinant can't tell which knot one is.
+- After several take-downs, the order is sure to come back only if the newest is undone first. A drag
+  mends it otherwise.
 - A string that nearly touches itself still has its exact determinant shown. One that touches has none.
 - A diagram leaves out a crossing's number where there's no room for it, and has no numbers above 60
   crossings. The table always has them all.
@@ -102,7 +114,7 @@ minutes of processor time, so run it by hand after a change to the crossing list
 
 | Job | Files |
 |-|-|
-| The rules | waves, crossings (with its proof in proofs/), diagram, matrix (with its proof in laplace), clearance, knot, watch, collection, hunt, link |
+| The rules | waves, crossings (with its proof in proofs/), diagram, matrix (with its proof in laplace), clearance, knot, watch, collection, undo, hunt, link |
 | Shapes to draw | space, sides, strand, scene, flat, design, layout |
 | Painting on a canvas | paint/, whose words go through the port `Lettering` so that tests can read them |
 | State | workshop, keeping |
@@ -110,5 +122,5 @@ minutes of processor time, so run it by hand after a change to the crossing list
 
 It uses Stet's look, icons, toasts, extra/sortable, extra/data_table and extra/gestures. It leaves
 extra/zoomable, since a drag turns the ornament and doesn't pan it; widgets/tabs, since the four views
-are one canvas; and extra/undo, since going back to a whole earlier collection would drop the knots
+are one canvas; and extra/undo, since going back to a whole earlier collection would drop all the knots
 hung since. The dials are drawn by hand, because a phase wraps round and no slider does.

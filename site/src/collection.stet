@@ -122,3 +122,5 @@ pub fn Collection.insert(edit self, position: Size, candidate: Knot) {
 pub fn Collection.filter(self, stays: pure fn(Knot) -> Bool) -> Collection {
   Collection { knots: @knots.filter(stays) }
 }
+
+pub fn Collection.remove(edit self, position: Size) { _ = @knots.remove(position) }

@@ -52,14 +52,8 @@ pub action clear() {
 // Nothing is offered if no knot went, as when another tab got there first.
 fn offer_undo(take_down: TakeDown, message: Str) {
   if take_down.knots().is_empty() or not await toasts.show_with_button(message, "Undo") { return }
-  card = swap_card(newest => take_down.undone(newest)).after
-  lost = take_down.knots().count(it => not card.has(it))
-  if lost > 0 {
-    toasts.show(
-      "{lost.with_noun("knot", "knots")} couldn't go back, since the card is full or has the same determinant.",
-      kind: :warning,
-    )
-  }
+  gave_way = swap_card(card => take_down.undone(card))
+  await offer_undo(gave_way, "Took down {count_of(gave_way)} to make room.")
 }
 
 fn count_of(taken: TakeDown) -> Text { taken.knots().size.with_noun("knot", "knots") }

@@ -47,6 +47,8 @@ test "a later knot gives way to a returning one that has its determinant" {
   expect has_card(tab, [starting_65(), three_twist(), stevedore()])
   expect messages(tab) == ["Took down 1 knot to make room. Undo ×"]
 
+  // A message's time doesn't run while the pointer is on it.
+  tab.hover(css("h1"))
   tab.set_frame_rate(4)
   wait(9s)
   expect tab.is_visible("Undo")

@@ -58,16 +58,6 @@ test "Undo puts a knot back in its place" {
   expect collected(tab) == ["7", "9", "65"] and tab.texts(css(".toasts")) == [""]
 }
 
-test "Undo doesn't bring back a determinant that has been taken since" {
-  tab = open_with([three_twist(), setting_of((3, 4, 7), (6, 40, 0)), stevedore()])
-  tab.click("Take all down")
-  tab.click(hang)
-  tab.click("Undo")
-  expect collected(tab) == ["7", "9", "65"]
-  expect tab.is_visible("This one is on your card.")
-  expect tab.has_text(css(".toasts"), "1 knot couldn't go back")
-}
-
 test "the knots can be put in another order" {
   tab = open_with([three_twist(), stevedore()])
   tab.drag("Put knot 7 on the dials", "Take down knot 9")

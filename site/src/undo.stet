@@ -33,13 +33,88 @@ pub fn TakeDown.undone(self, now: Collection) -> Collection {
 
   claim never panics
 
-  var card = now, position = @before.knots.find_where(it => not @after.has(it)) else return now
-  for knot in @knots() {
-    if card.refusal(knot) is none {
+  @put_back(@make_room(now))
+}
+
+// The knots that stay. One that's returning and has been hung again is left out, so that it moves.
+fn TakeDown.make_room(self, now: Collection) -> Collection {
+  returning = @knots()
+  var card = now.filter(it => returning.all(back => back.determinant != it.determinant))
+  while card.knots.size + returning.size > capacity {
+    invariant every it in card.knots { not @has_determinant_of(it) }
+    invariant every it in now.knots {
+      card.has(it)
+        or @has_determinant_of(it)
+        or (not @before.has(it) and card.knots.size + returning.size >= capacity)
+    }
+
+    proof fitted_before(self, card)
+    last = card.knots.find_last_where(it => not @before.has(it)) else panic("no knot is later")
+    card.remove(last)
+  }
+
+  card
+}
+
+fn TakeDown.put_back(self, staying: Collection) -> Collection {
+  proved require staying.knots.size + @knots().size <= capacity
+  proved require every it in staying.knots { not @has_determinant_of(it) }
+  claim result.knots.size == staying.knots.size + @knots().size
+  claim every it in staying.knots { result.has(it) }
+  claim every it in @knots() { result.has(it) }
+  claim every it in result.knots { staying.has(it) or (@before.has(it) and not @after.has(it)) }
+  claim never panics
+
+  var card = staying
+  for position, knot in @before.knots {
+    invariant card.knots.size == staying.knots.size + @count_ahead_of(position)
+    invariant every it in staying.knots { card.has(it) }
+    invariant every it in @before.knots[..position] { @after.has(it) or card.has(it) }
+    invariant every it in card.knots {
+      staying.has(it) or any back in @before.knots[..position] {
+        not @after.has(back) and back.setting == it.setting
+      }
+    }
+
+    if not @after.has(knot) {
+      proof is_still_to_come(self, position)
+      prove every it in card.knots { it.determinant != knot.determinant }
       card.insert(position, knot)
-      position += 1
     }
   }
 
   card
+}
+
+// How many of the knots that were taken down were ahead of this position.
+spec fn TakeDown.count_ahead_of(self, position: Int) -> Int {
+  @before.knots[..position].filter(it => not @after.has(it)).size
+}
+
+proof fn is_still_to_come(taken: TakeDown, position: Size) {
+  spec knots = taken.before.knots
+
+  require position < knots.size and not taken.after.has(knots[position])
+
+  claim taken.count_ahead_of(position) < taken.knots().size
+
+  prove identical(knots, knots[..position] + [knots[position]] + knots[position + 1..])
+  filter_join(
+    knots[..position] + [knots[position]],
+    knots[position + 1..],
+    it => not taken.after.has(it),
+  )
+}
+
+// The returning knots were once on one card with all that aren't later, so those never lack room.
+proof fn fitted_before(taken: TakeDown, card: Collection) {
+  require every it in card.knots { not taken.has_determinant_of(it) }
+  claim card.knots.size + taken.knots().size <= capacity
+    or any it in card.knots { not taken.before.has(it) }
+
+  if every it in card.knots { taken.before.has(it) } {
+    both = card.knots + taken.knots()
+    prove both.all_distinct(it => it.determinant)
+    pigeonhole(both, it => it.determinant, taken.before.knots.map(it => it.determinant))
+  }
 }
