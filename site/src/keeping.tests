@@ -1,6 +1,7 @@
+import json
 import test_tabs { BrowserTab, becomes_true, css, wait }
 import ./samples { other_65, rarest, starting_65, stevedore, three_twist, tied }
-import ./tabs { collected, open_with, save_elsewhere, saved_settings }
+import ./tabs { collected, open_still, open_with, save_elsewhere, saved_settings }
 
 with test_tabs
 
@@ -81,4 +82,41 @@ test "a knot that was hung again just moves to its old position" {
   tab.click(hang_it)
   tab.click("Undo")
   expect has_card(tab, [starting_65(), three_twist()]) and messages(tab).is_empty()
+}
+
+fn open_with_text(text: Str) -> BrowserTab {
+  tab = open_still()
+  tab.store(:local, "knots", text)
+  tab.reload()
+  tab
+}
+
+fn notices(tab: BrowserTab) -> List<Text> { tab.texts(css(".alert")) }
+
+test "saved settings that can't be read are left off alone, and counted" {
+  too_fast = json.encode(stevedore()).replace(`"width":{"frequency":3`, `"width":{"frequency":11`)
+  text = `{"settings":[`
+    + json.encode(three_twist())
+    + ",{too_fast},\"tinsel\","
+    + json.encode(starting_65())
+    + "]}"
+  tab = open_with_text(text)
+  expect collected(tab) == ["7", "65"] and notices(tab) == ["2 saved knots couldn't be read."]
+  expect tab.stored(:local, "knots") == text
+
+  tab.click("Take down knot 7")
+  tab.reload()
+  expect has_card(tab, [starting_65()]) and notices(tab).is_empty()
+}
+
+test "saved text that isn't a list of settings opens a bare card, says so, and is kept aside" {
+  text = `{"settings":[{"wid`
+  tab = open_with_text(text)
+  expect collected(tab).is_empty() and notices(tab) == ["Your saved knots couldn't be read."]
+  expect tab.stored(:local, "knots") == text
+
+  tab.click(hang_it)
+  tab.reload()
+  expect has_card(tab, [starting_65()]) and notices(tab).is_empty()
+  expect tab.stored(:local, "knots.unread") == text
 }
