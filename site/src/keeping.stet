@@ -1,17 +1,14 @@
 // The state of the collection, which is kept in the browser.
-import json { Json }
 import storage
 import extra/sortable
 import widgets/toasts
 import ./collection { Collection, Refusal }
 import ./knot { Knot }
+import ./saved { Saved, read }
 import ./undo { TakeDown }
 import ./waves { Setting }
 
-data Saved { settings: List<Setting> = [] }
-Saved is Json
-
-live saved = storage.slot("knots", Saved {})
+live saved = storage.slot("knots", Saved {}, from_text: read)
 
 // This lags behind if the tab has missed another's save. So each edit, and what it keeps for Undo,
 // goes by the newest settings, which `change` hands it.
