@@ -11,14 +11,6 @@ has changed. Then it hangs provably different knots on a holiday card.
 
 It's written in Stet, whose pages are experimental. It has been tried only in Chromium.
 
-## Open questions
-
-SPEC.md doesn't say how work is saved. This is what the page does now.
-
-- **Should one unreadable setting empty the card?** If saved knots were edited by hand or by another
-  version, and one is out of the dials' range, the card opens bare with no notice. The old text stays
-  in the browser, as "knots.unread". The page could keep the readable knots instead.
-
 ## How to use it
 
 - **Turn the dials.** Drag a ring, or use the arrow keys, to set a wave's phase. At each mark the
@@ -76,6 +68,16 @@ as proof of sameness.**
   reordering and Undo make to the saved settings. Each edit is made to the newest saved card, even in
   a tab that has missed another's save. Of two saves a few milliseconds apart, one may be lost.
 
+**A saved knot that keeps the rules is never lost because another can't be read.** Each saved setting
+that's out of range or in the wrong shape is left off alone, and the page says "1 saved knot couldn't
+be read." If the text isn't a list of settings at all, the card opens bare, and the page says "Your
+saved knots couldn't be read." Opening the page saves nothing. The next change to the card ends either
+notice. A link with a setting out of range can't be opened at all, and says so.
+- *Proved:* when a list is read an entry at a time, each setting that can be read is kept, and the
+  count is that of the others.
+- *Only tested:* splitting the text into entries, their order, reading a list that has no fault, and
+  the notices.
+
 **Undo brings back every knot that it names. It takes down only later knots, no more than it has to,
 and offers them back.** A *later* knot is one that's on the card now, and whose setting wasn't on it
 just before that take-down. It may have been hung in another tab.
@@ -102,6 +104,9 @@ card and the diagrams. Of the saved picture, only the name and the size are read
 - A card holds 15 knots. They have no names, because a determinant can't tell which knot one is.
 - After several take-downs, the order is sure to come back only if the newest is undone first. A drag
   mends it otherwise.
+- Saved text that's cut short, or has no list called "settings", counts as no list at all. At the next
+  change it's kept aside in the browser, as "knots.unread". A list that had unreadable settings is
+  kept as "knots.replaced".
 - A string that nearly touches itself still has its exact determinant shown. One that touches has none.
 - A diagram leaves out a crossing's number where there's no room for it, and has no numbers above 60
   crossings. The table always has them all.
@@ -114,7 +119,7 @@ minutes of processor time, so run it by hand after a change to the crossing list
 
 | Job | Files |
 |-|-|
-| The rules | waves, crossings (with its proof in proofs/), diagram, matrix (with its proof in laplace), clearance, knot, watch, collection, undo, hunt, link |
+| The rules | waves, crossings (with its proof in proofs/), diagram, matrix (with its proof in laplace), clearance, knot, watch, collection, undo, hunt, link, saved |
 | Shapes to draw | space, sides, strand, scene, flat, design, layout |
 | Painting on a canvas | paint/, whose words go through the port `Lettering` so that tests can read them |
 | State | workshop, keeping |

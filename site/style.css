@@ -44,6 +44,8 @@ h1, h2, h3 { font-weight: 500 }
   p { color: var(--soft) }
 }
 
+.notice { margin-bottom: 1rem }
+
 .workshop {
   display: grid;
   grid-template-columns: minmax(0, 1.25fr) minmax(24rem, 1fr);

@@ -3,6 +3,7 @@ import widgets/toasts
 import ./collector { SurpriseButton }
 import ./designer { CardMaker }
 import ./dials { Dials }
+import ./keeping
 import ./paint/pen { Ink, Lettering }
 import ./readout { Readout }
 import ./sharing { Received }
@@ -25,6 +26,7 @@ view Page() {
     if router.query("card") is some(text) {
       <Received text={text}/>
     } else {
+      if keeping.notice is some(notice) { <p class="alert warning notice" role="alert">{notice}</p> }
       <Workshop/>
       <Working/>
       <CardMaker/>

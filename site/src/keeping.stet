@@ -14,12 +14,19 @@ live saved = storage.slot("knots", Saved {}, from_text: read)
 // goes by the newest settings, which `change` hands it.
 pub live kept = Collection(@saved.value.settings)
 
+// What to say of saved knots that couldn't be read. Any edit saves a new `Saved`, which ends it.
+pub live notice: Text? = match @saved.value.unreadable {
+  0 if @saved.is_unreadable => "Your saved knots couldn't be read."
+  0 => none
+  count => "{count.with_noun("saved knot", "saved knots")} couldn't be read."
+}
+
 // Returns why the collection refused the knot, or none if it was hung.
 pub fn hang(knot: Knot) -> ignorable Refusal? {
   @saved.change(it => {
     var newest = Collection(it.settings)
     refusal = newest.add(knot)
-    it.settings = newest.settings()
+    it = Saved { settings: newest.settings() }
     refusal
   })
 }
@@ -27,7 +34,7 @@ pub fn hang(knot: Knot) -> ignorable Refusal? {
 pub fn reorder(move: sortable.Move<Setting>) {
   @saved.change(it => {
     // A setting that was left out mustn't get ahead of the knot that has its determinant.
-    it.settings = Collection(it.settings).settings()
+    it = Saved { settings: Collection(it.settings).settings() }
     move.apply(edit it.settings, setting => setting)
   })
 }
@@ -60,7 +67,7 @@ fn swap_card(next: pure fn(Collection) -> Collection) -> TakeDown {
   @saved.change(it => {
     before = Collection(it.settings)
     after = next(before)
-    it.settings = after.settings()
+    it = Saved { settings: after.settings() }
     TakeDown { before, after }
   })
 }

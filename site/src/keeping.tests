@@ -1,5 +1,7 @@
 import json
 import test_tabs { BrowserTab, becomes_true, css, wait }
+import ./design { Design }
+import ./link { Sent }
 import ./samples { other_65, rarest, starting_65, stevedore, three_twist, tied }
 import ./tabs { collected, open_still, open_with, save_elsewhere, saved_settings }
 
@@ -119,4 +121,26 @@ test "saved text that isn't a list of settings opens a bare card, says so, and i
   tab.reload()
   expect has_card(tab, [starting_65()]) and notices(tab).is_empty()
   expect tab.stored(:local, "knots.unread") == text
+}
+
+test "any change to the card ends the notice, and the old text is kept aside" {
+  set_time_limit(120s)
+  text = json.fill(`{"settings":[?,"tinsel",?]}`, three_twist(), stevedore())
+  tab = open_with_text(text)
+  expect notices(tab) == ["1 saved knot couldn't be read."]
+  match each(some(hang_it), some("Take down knot 7"), some("Take all down"), none) {
+    some(control) => tab.click(control)
+    none => tab.drag("Put knot 7 on the dials", "Take down knot 9")
+  }
+
+  expect notices(tab).is_empty() and tab.stored(:local, "knots.replaced") == text
+  tab.reload()
+  expect notices(tab).is_empty()
+}
+
+test "a card from a link says nothing of this browser's own saved knots" {
+  tab = open_with_text("tinsel")
+  expect notices(tab) == ["Your saved knots couldn't be read."]
+  tab.visit("/?card={link.write(Sent { settings: [three_twist()], design: Design {} })}")
+  expect tab.is_visible("A card for you") and notices(tab).is_empty()
 }
