@@ -94,7 +94,8 @@ just before that take-down. It may have been hung in another tab.
 
 The proofs are about calls that return, and say nothing of what the page writes or draws. That's only
 tested, by reading back its text, some of its pixels, and the words and numbers that it paints on the
-card and the diagrams. Of the saved picture, only the name and the size are read back.
+card and the diagrams. The saved picture's file is decoded, and its paper, strings and greeting are
+compared with the card on the page at sample points.
 
 ## Decisions
 

@@ -1,8 +1,9 @@
-import test_tabs { BrowserTab, TestColor, wait }
+import test_tabs { BrowserTab, TestColor, becomes_true, wait }
 import ./design
 import ./lettering { NoInk, Writing, written_after }
 import ./link { Sent }
-import ./paint/pen { Lettering }
+import ./paint/pen { Lettering, Spot }
+import ./png
 import ./samples { near_miss, setting_of, square_knot, stevedore, three_twist }
 import ./strand
 import ./tabs { card_picture, color_on_card, open_still, open_with }
@@ -12,14 +13,17 @@ with test_tabs
 
 fn is_lit(color: TestColor) -> Bool { color.r + color.g + color.b > 150 }
 
-// Whether the string of this setting runs through the bauble at this place. It's sampled where it
-// crosses the bauble's middle lines, since there it isn't bent.
-fn shows(tab: BrowserTab, place: layout.Place, setting: waves.Setting) -> Bool {
+// Places on the string of this setting, in the bauble at this place. They're where it crosses the
+// bauble's middle lines, since there it isn't bent.
+fn on_string(place: layout.Place, setting: waves.Setting) -> List<Spot> {
   points = strand.path(setting).filter(point => point.x.abs() < 0.01 or point.y.abs() < 0.01)
   scale = 0.8 * place.radius
-  points.all(
-    point => is_lit(color_on_card(tab, place.x + scale * point.x, place.y - scale * point.y))
-  )
+  points.map(point => Spot { x: place.x + scale * point.x, y: place.y - scale * point.y })
+}
+
+// Whether the string of this setting runs through the bauble at this place.
+fn shows(tab: BrowserTab, place: layout.Place, setting: waves.Setting) -> Bool {
+  on_string(place, setting).all(spot => is_lit(color_on_card(tab, spot.x, spot.y)))
 }
 
 test "each bauble shows its own knot, and the card follows the collection" {
@@ -114,4 +118,41 @@ test "a card from a link prints its words, and only the knots that passed"
     "From Emmy",
     "2 knots, all provably different: no two have the same determinant.",
   ]
+}
+
+fn pixel_at(spot: Spot) -> (Int, Int) {
+  (spot.x.floor().to_int_clamped(), spot.y.floor().to_int_clamped())
+}
+
+// The colors of the card on the page, in the middles of these pixels.
+fn shown_at(tab: BrowserTab, pixels: [(Int, Int)]) -> List<TestColor> {
+  pixels.map(((x, y)) => color_on_card(tab, F64(x) + 0.5, F64(y) + 0.5))
+}
+
+test "the saved picture has the paper, the strings and the greeting of the card on the page" {
+  set_time_limit(120s)
+  settings = [three_twist(), stevedore()]
+  tab = open_with(settings)
+  tab.click("Berry")
+  wait(50ms)
+
+  paper = [(15, 15), (1484, 15), (15, 2084), (1484, 2084)].list()
+  places = layout.places(:tree, 2)
+  strings = [0, 1].flat_map(i => on_string(places[i], settings[i])).map(pixel_at)
+  greeting = List.filled_by(40, i => (600 + 7 * i, 1850))
+
+  // The page is read first, since saving might spoil its canvas too.
+  (on_paper, on_strings, on_greeting) =
+    (shown_at(tab, paper), shown_at(tab, strings), shown_at(tab, greeting))
+  berry = TestColor { r: 0x45, g: 0x0f, b: 0x22, a: 255 }
+  gold = TestColor { r: 0xf3, g: 0xc8, b: 0x77, a: 255 }
+  expect on_paper.all(it => it == berry) and on_strings.all(is_lit)
+  expect on_greeting.has(gold) and on_greeting.has(berry)
+
+  tab.click("Save as a picture")
+  expect becomes_true(5s, () => tab.downloads().size == 1)
+  picture = png.decode(tab.downloads()[0].body)
+  expect paper.map(((x, y)) => picture.color_at(x, y)) == on_paper
+  expect strings.map(((x, y)) => picture.color_at(x, y)) == on_strings
+  expect greeting.map(((x, y)) => picture.color_at(x, y)) == on_greeting
 }
