@@ -86,6 +86,34 @@ test "a knot that was hung again just moves to its old position" {
   expect has_card(tab, [starting_65(), three_twist()]) and messages(tab).is_empty()
 }
 
+test "each of several Undos brings back its own knot, and the order if the newest goes first" {
+  (first, order) = each(("first-child", "7 9 65"), ("last-child", "9 7 65"))
+  tab = open_with([three_twist(), stevedore(), starting_65()])
+  tab.click("Take down knot 7")
+  tab.click("Take down knot 9")
+  expect tab.texts(css(".toast")) == ["Took down knot 9. Undo ×", "Took down knot 7. Undo ×"]
+  tab.click(css(".toast:{first} button", text: "Undo"))
+  tab.click("Undo")
+  expect collected(tab).join(" ") == order and messages(tab).is_empty()
+}
+
+test "knots that come back while another tab is collecting are all kept" {
+  set_time_limit(120s)
+  mine = [three_twist(), stevedore(), starting_65()].list()
+  tab = open_with(mine)
+  other = open_still()
+  for it in [tab, other] { it.set_frame_rate(4) }
+  tab.click("Take all down")
+  other.click("Collect from random settings")
+  wait(1s)
+  expect other.is_visible("Stop collecting") and not collected(tab).is_empty()
+  tab.click("Undo")
+  expect becomes_true(30s, () => other.is_visible("Collect from random settings"))
+
+  card = saved_settings(tab)
+  expect card.size == 15 and card[..3] == mine and has_card(tab, card) and has_card(other, card)
+}
+
 fn open_with_text(text: Str) -> BrowserTab {
   tab = open_still()
   tab.store(:local, "knots", text)
