@@ -26,7 +26,9 @@ view Page() {
     if router.query("card") is some(text) {
       <Received text={text}/>
     } else {
-      if keeping.notice is some(notice) { <p class="alert warning notice" role="alert">{notice}</p> }
+      if keeping.notice is some(notice) {
+        <p class="alert warning notice" role="alert">{notice}</p>
+      }
       <Workshop/>
       <Working/>
       <CardMaker/>

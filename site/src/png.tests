@@ -7,7 +7,8 @@ const bytes_per_pixel = 4
 pub type Picture { width: Int, samples: List<u8> }
 
 pub fn Picture.color_at(self, x: Int, y: Int) -> TestColor {
-  [r, g, b, a, ..] = @samples[bytes_per_pixel * (y * @width + x)..] else panic("it's outside the picture")
+  [r, g, b, a, ..] =
+    @samples[bytes_per_pixel * (y * @width + x)..] else panic("it's outside the picture")
   TestColor { r, g, b, a }
 }
 

@@ -23,6 +23,7 @@ fn salvage(entries: [RawJson]) -> Saved {
   claim every entry in entries {
     if json.try_decode<Setting>(entry.text()) is some(setting) { result.settings.has(setting) }
   }
+
   claim result.unreadable == entries.count(entry => json.try_decode<Setting>(entry.text()) is none)
 
   settings = entries.filter_map(entry => json.try_decode<Setting>(entry.text()))

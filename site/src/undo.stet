@@ -33,7 +33,11 @@ pub fn TakeDown.undone(self, now: Collection) -> Collection {
 
   claim never panics
 
-  @put_back(@make_room(now))
+  staying = @make_room(now)
+
+  // This keeps the search for the third claim's proof short.
+  prove every it in staying.knots { now.has(it) }
+  @put_back(staying)
 }
 
 // The knots that stay. One that's returning and has been hung again is left out, so that it moves.
@@ -68,7 +72,6 @@ fn TakeDown.put_back(self, staying: Collection) -> Collection {
   var card = staying
   for position, knot in @before.knots {
     invariant card.knots.size == staying.knots.size + @count_ahead_of(position)
-    invariant every it in staying.knots { card.has(it) }
     invariant every it in @before.knots[..position] { @after.has(it) or card.has(it) }
     invariant every it in card.knots {
       staying.has(it) or any back in @before.knots[..position] {
@@ -77,7 +80,7 @@ fn TakeDown.put_back(self, staying: Collection) -> Collection {
     }
 
     if not @after.has(knot) {
-      proof is_still_to_come(self, position)
+      prove @count_ahead_of(position) < @knots().size
       prove every it in card.knots { it.determinant != knot.determinant }
       card.insert(position, knot)
     }
@@ -91,21 +94,6 @@ spec fn TakeDown.count_ahead_of(self, position: Int) -> Int {
   @before.knots[..position].filter(it => not @after.has(it)).size
 }
 
-proof fn is_still_to_come(taken: TakeDown, position: Size) {
-  spec knots = taken.before.knots
-
-  require position < knots.size and not taken.after.has(knots[position])
-
-  claim taken.count_ahead_of(position) < taken.knots().size
-
-  prove identical(knots, knots[..position] + [knots[position]] + knots[position + 1..])
-  filter_join(
-    knots[..position] + [knots[position]],
-    knots[position + 1..],
-    it => not taken.after.has(it),
-  )
-}
-
 // The returning knots were once on one card with all that aren't later, so those never lack room.
 proof fn fitted_before(taken: TakeDown, card: Collection) {
   require every it in card.knots { not taken.has_determinant_of(it) }
@@ -114,7 +102,6 @@ proof fn fitted_before(taken: TakeDown, card: Collection) {
 
   if every it in card.knots { taken.before.has(it) } {
     both = card.knots + taken.knots()
-    prove both.all_distinct(it => it.determinant)
     pigeonhole(both, it => it.determinant, taken.before.knots.map(it => it.determinant))
   }
 }
