@@ -20,8 +20,12 @@ It's written in Stet, whose pages are experimental. It has been tried only in Ch
 - **Collect.** Hang the knot that's on the dials, or let the page try random settings. Drag the
   collected knots into order, or click one to put it back on the dials. Taking knots down offers
   Undo for ten seconds.
+- **Fill the album.** It has a place for each of the 43 determinants that a *clear* knot can have,
+  which is one with a gap of at least 20 mm. Whatever hangs on the card fills its place for good.
+  You can also keep the knot that's on the dials, search 200 random settings, or follow a place's
+  hint with the depth dial. From the album, hang a knot, or swap it for the card's.
 - **Send it.** Choose the card's words and style, and save it as a picture or copy a link. Your
-  knots and your card are kept in your browser, and a link holds its whole card.
+  knots, album and card are kept in your browser, and a link holds its whole card.
 
 ## The rules
 
@@ -91,6 +95,19 @@ just before that take-down. It may have been hung in another tab.
 - *Only tested:* that the page remembers the right card for each Undo, and what it says. If knots
   gave way, that's "Took down 3 knots to make room.", with an Undo that follows these same rules. If
   none did, there's no message.
+
+**The album can be completed: every clear knot has a place, and every hint leads to a clear knot for
+its place.** A place is "Rare" if under one in 1,000 random settings would fill it.
+
+**A filled place holds a clear knot with exactly that determinant.** Saved settings are judged afresh,
+and of two for one place the first stays. Unreadable ones are left off alone, as the card's are, until
+the album next changes. Opening the page saves nothing, and a link neither shows nor fills the album.
+
+**Nothing that you do empties a place. Only "Keep this one instead" and its Undo change a filled one.**
+Each change goes to the newest saved album, even in a tab that has missed another's save.
+
+**Hang puts the album's knot at the card's end, and Swap puts it in the position of the card's knot
+with that determinant.** For the old knot, a swap is a take-down, with the usual Undo.
 
 The proofs are about calls that return, and say nothing of what the page writes or draws. That's only
 tested, by reading back its text, some of its pixels, and the words and numbers that it paints on the
