@@ -1,10 +1,12 @@
 // Every diagram that the dials can reach. There are billions of settings, but they fall into few
 // enough regions, each with one diagram, that a setting from every region can be tried.
+import ./clearance
 import ./crossings { Crossing }
 import ./diagram { Junction }
+import ./places
 import ./samples { coprime_frequencies, likely_knot, setting_of }
 import ./sides { seen_from }
-import ./waves { Frequency, Setting, Wave }
+import ./waves { Frequency, Setting, Wave, phase_of }
 
 // How far one wave is ahead of another, in degrees. It doesn't depend on where the lap starts.
 fn lead(first: Wave, second: Wave) -> Int {
@@ -29,17 +31,26 @@ fn region(setting: Setting) -> Region? {
   }
 }
 
-// One setting from each region. Any other phases are some of these, with the lap started later.
-fn atlas(frequencies: (Frequency, Frequency, Frequency)) -> Map<Region, Setting> {
+// Any other phases are some of these, with the lap started later.
+fn settings_with(frequencies: (Frequency, Frequency, Frequency)) -> List<Setting> {
   starts = frequencies.0.gcd(360)
-  var found = Map<Region, Setting>()
+  var settings = List<Setting>()
   for width in 0..starts {
     for height in 0..360 / starts {
       for depth in 0..360 {
-        setting = setting_of(frequencies, (width, height, depth))
-        if region(setting) is some(it) { found[it] = setting }
+        settings.push(setting_of(frequencies, (width, height, depth)))
       }
     }
+  }
+
+  settings
+}
+
+// One setting from each region.
+fn atlas(frequencies: (Frequency, Frequency, Frequency)) -> Map<Region, Setting> {
+  var found = Map<Region, Setting>()
+  for setting in settings_with(frequencies) {
+    if region(setting) is some(it) { found[it] = setting }
   }
 
   found
@@ -93,4 +104,39 @@ test "every diagram obeys the theorems and agrees with its other sides, without 
   // slow/count_diagrams.stet gets this number without using regions.
   expect known.size == 15_416
   expect known.values().max() == 259_233
+}
+
+// The same string, with its lap started this many degrees later.
+fn started_later(setting: Setting, degrees: Int) -> Setting {
+  [width, height, depth] = [setting.width, setting.height, setting.depth].map(it => Wave {
+    ..it,
+    phase: phase_of(it.phase + it.frequency * degrees),
+  }) else panic("there are three waves")
+
+  Setting { width, height, depth }
+}
+
+test "every knot whose determinant has no place in the album nearly touches itself" {
+  set_time_limit(10m)
+  var known = Map<List<Junction>, Int>(), widest = (0, 0)
+  for frequencies in coprime_frequencies() {
+    var unplaced = Map<Region, Int>()
+    for its_region, setting in atlas(frequencies) {
+      value = determinant_of(setting, edit known)
+      if places.all.all(it => it.determinant != value) { unplaced[its_region] = value }
+    }
+
+    for setting in settings_with(frequencies) {
+      value = unplaced.get(region(setting) else continue) else continue
+
+      // The measured gap can vary by a millimeter with the start, so near misses try every start.
+      starts = if clearance.closest_pass(setting).millimeters >= 18 { 360 } else { 1 }
+      for degrees in 0..starts {
+        gap = clearance.closest_pass(started_later(setting, degrees)).millimeters
+        if gap > widest.0 { widest = (gap, value) }
+      }
+    }
+  }
+
+  expect widest == (19, 259_233)
 }

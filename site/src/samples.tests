@@ -1,7 +1,7 @@
 // Settings that several files' tests share.
 import random
 import ./knot { Knot }
-import ./waves { Frequency, Phase, Setting, Wave, highest_frequency, lowest_frequency }
+import ./waves { Frequency, Phase, Setting, Wave, highest_frequency, lowest_frequency, phase_of }
 
 pub fn setting_of(
   frequencies: (Frequency, Frequency, Frequency),
@@ -69,4 +69,15 @@ pub fn rarest() -> List<Setting> {
     setting_of((4, 9, 5), (140, 97, 258)),
     setting_of((8, 5, 7), (223, 189, 235)),
   ]
+}
+
+// The clear knots with this determinant that the depth dial alone can reach.
+pub fn found_by_depth(from: Setting, determinant: Int) -> List<Setting> {
+  List
+    .filled_by(360, phase => from.with_wave(:depth, Wave { ..from.depth, phase: phase_of(phase) }))
+    .filter(
+      it => knot.tie(it) is some(found)
+        and found.determinant == determinant
+        and found.pass.millimeters >= 20
+    )
 }
