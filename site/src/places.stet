@@ -65,3 +65,5 @@ fn place(
 }
 
 fn wave(dial: (Frequency, Phase)) -> Wave { Wave { frequency: dial.0, phase: dial.1 } }
+
+pub fn has(determinant: Int) -> Bool { all.any(it => it.determinant == determinant) }

@@ -1,0 +1,98 @@
+// The knots in the album.
+import ./knot { Knot }
+import ./places
+import ./waves { Setting }
+
+// The knots are listed by their places' determinants.
+pub type Album { pub readonly knots: Map<Int, Knot> = Map() }
+  // A filled place holds a clear knot with exactly that determinant.
+  claim every place, it in @knots {
+    it.determinant == place and it.pass.millimeters >= 20 and places.has(place)
+  }
+  // Nothing empties a place, and only `replace` changes a filled one.
+  claim every method {
+    every place, _ in old @knots { @knots.has(place) }
+  }
+  claim every method except [replace] { keeps(old self, self) }
+
+pub spec fn keeps(before: Album, after: Album) -> Bool {
+  every place, it in before.knots { after.holds(place, it.setting) }
+}
+
+pub spec fn Album.holds(self, place: Int, setting: Setting) -> Bool {
+  @knots.get(place) is some(it) and it.setting == setting
+}
+
+// Ties each knot afresh, so that a saved determinant or gap never has to be taken on trust.
+pub fn Album.new(settings: [Setting]) -> Album {
+  var album = Album {}
+  for setting in settings {
+    if knot.tie(setting) is some(tied) { _ = album.fill(tied) }
+  }
+
+  album
+}
+
+pub fn Album.settings(self) -> List<Setting> { @knots.values().map(it => it.setting) }
+
+pub fn Album.is_complete(self) -> Bool { places.all.all(it => @knots.has(it.determinant)) }
+
+// Every clear knot has a place. That's only tested, so it's checked here too.
+pub fn belongs(candidate: Knot) -> Bool {
+  claim result == (candidate.pass.millimeters >= 20 and places.has(candidate.determinant))
+
+  not candidate.nearly_touches() and places.has(candidate.determinant)
+}
+
+// Returns whether the knot filled an empty place.
+pub fn Album.fill(edit self, candidate: Knot) -> Bool {
+  claim result == (belongs(candidate) and not (old @knots).has(candidate.determinant))
+  claim if result {
+    @holds(candidate.determinant, candidate.setting) and @knots.size == old @knots.size + 1
+  } else {
+    identical(self, old self)
+  }
+
+  if not belongs(candidate) or @knots.has(candidate.determinant) { return false }
+  @knots[candidate.determinant] = candidate
+  true
+}
+
+// The album, with these knots in whichever of their places were empty.
+pub fn Album.with_knots(self, knots: [Knot]) -> Album {
+  claim keeps(self, result)
+  claim every it in knots {
+    if belongs(it) { result.knots.has(it.determinant) }
+  }
+
+  claim every place, it in result.knots {
+    @holds(place, it.setting) or any other in knots { other.setting == it.setting }
+  }
+
+  var album = self
+  for it in knots { _ = album.fill(it) }
+  album
+}
+
+// Puts the knot in its place, whatever is there. Returns the knot that it displaced, if any.
+pub fn Album.replace(edit self, candidate: Knot) -> Knot? {
+  spec place = candidate.determinant
+  claim if belongs(candidate) {
+    @holds(place, candidate.setting)
+  } else {
+    identical(self, old self)
+  }
+
+  claim every other, it in old @knots { other == place or @holds(other, it.setting) }
+  claim every other, _ in @knots { other == place or (old @knots).has(other) }
+  claim match result {
+    some(displaced) =>
+      (old self).holds(place, displaced.setting) and not @holds(place, displaced.setting)
+    none => keeps(old self, self)
+  }
+
+  if not belongs(candidate) { return none }
+  held = copy @knots.get(candidate.determinant)
+  @knots[candidate.determinant] = candidate
+  if held?.setting == candidate.setting { none } else { held }
+}
