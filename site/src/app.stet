@@ -3,6 +3,8 @@ import widgets/toasts
 import ./collector { SurpriseButton }
 import ./designer { CardMaker }
 import ./dials { Dials }
+import ./filling
+import ./gallery { AlbumLink, Gallery }
 import ./keeping
 import ./paint/pen { Ink, Lettering }
 import ./readout { Readout }
@@ -29,9 +31,13 @@ view Page() {
       if keeping.notice is some(notice) {
         <p class="alert warning notice" role="alert">{notice}</p>
       }
+      if filling.notice is some(notice) {
+        <p class="alert warning notice" role="alert">{notice}</p>
+      }
       <Workshop/>
       <Working/>
       <CardMaker/>
+      <Gallery/>
     }
     <toasts.ToastList/>
   </main>
@@ -44,6 +50,7 @@ view Workshop() {
       <Dials/>
       <Readout/>
       <Hanging><SurpriseButton/></Hanging>
+      <div class="row"><AlbumLink/></div>
     </div>
   </section>
 }

@@ -3,6 +3,7 @@ import storage
 import extra/sortable
 import widgets/toasts
 import ./collection { Collection, Refusal }
+import ./filling
 import ./knot { Knot }
 import ./saved { Saved, read }
 import ./undo { TakeDown }
@@ -21,14 +22,20 @@ pub live notice: Text? = match @saved.value.unreadable {
   count => "{count.with_noun("saved knot", "saved knots")} couldn't be read."
 }
 
+// Brings `kept` up to date, without saving anything.
+pub fn catch_up() { @saved.read_again() }
+
 // Returns why the collection refused the knot, or none if it was hung.
 pub fn hang(knot: Knot) -> ignorable Refusal? {
-  @saved.change(it => {
+  refusal = @saved.change(it => {
     var newest = Collection(it.settings)
-    refusal = newest.add(knot)
+    answer = newest.add(knot)
     it = Saved { settings: newest.settings() }
-    refusal
+    answer
   })
+
+  if refusal is none { filling.take_in_card() }
+  refusal
 }
 
 pub fn reorder(move: sortable.Move<Setting>) {
@@ -64,10 +71,15 @@ fn count_of(taken: TakeDown) -> Text { taken.knots().size.with_noun("knot", "kno
 
 // Saves another card in place of the newest, and returns what that took down.
 fn swap_card(next: pure fn(Collection) -> Collection) -> TakeDown {
-  @saved.change(it => {
+  // A knot has to be in the saved album before it leaves the card.
+  filling.take_in_card()
+  taken = @saved.change(it => {
     before = Collection(it.settings)
     after = next(before)
     it = Saved { settings: after.settings() }
     TakeDown { before, after }
   })
+
+  filling.take_in_card()
+  taken
 }

@@ -3,22 +3,14 @@ import test_tabs { BrowserTab, becomes_true, css, wait }
 import ./design { Design }
 import ./link { Sent }
 import ./samples { other_65, rarest, starting_65, stevedore, three_twist, tied }
-import ./tabs { collected, open_still, open_with, save_elsewhere, saved_settings }
+import ./tabs {
+  collected, has_card, messages, notices, numbers, open_still, open_with, save_elsewhere,
+  saved_settings,
+}
 
 with test_tabs
 
 const hang_it = "Hang it on the card"
-
-fn messages(tab: BrowserTab) -> List<Text> { tab.texts(css(".toasts")).filter(it => it != "") }
-
-fn numbers(settings: [Setting]) -> List<Text> {
-  settings.map(it => "{tied(it).determinant.with_commas()}")
-}
-
-// Whether the page shows these knots, and has saved these very settings for them.
-fn has_card(tab: BrowserTab, settings: [Setting]) -> Bool {
-  collected(tab) == numbers(settings) and saved_settings(tab) == settings
-}
 
 test "Undo brings back a whole card after Collect has filled it, and can be undone in turn" {
   set_time_limit(120s)
@@ -120,8 +112,6 @@ fn open_with_text(text: Str) -> BrowserTab {
   tab.reload()
   tab
 }
-
-fn notices(tab: BrowserTab) -> List<Text> { tab.texts(css(".alert")) }
 
 test "saved settings that can't be read are left off alone, and counted" {
   too_fast = json.encode(stevedore()).replace(`"width":{"frequency":3`, `"width":{"frequency":11`)

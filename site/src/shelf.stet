@@ -6,7 +6,7 @@ import ./collection { capacity }
 import ./keeping
 import ./knot { Knot, least_gap }
 import ./paint/bauble
-import ./paint/pen { Spot, gold }
+import ./paint/pen { Color, Spot, gold }
 import ./workshop
 
 const thumbnail_size = 200.0
@@ -69,19 +69,13 @@ pub view Shelf() {
 view Tile(knot: Knot) {
   live number = knot.determinant.with_commas()
 
-  fn open() {
-    workshop.set(knot.setting)
-    Window.scroll_to("top")
-  }
-
   <div class="tile">
-    <button class="plain open" aria-label="Put knot {@number} on the dials" on.click={open()}>
-      <canvas
-        width={thumbnail_size}
-        height={thumbnail_size}
-        aria-hidden="true"
-        on.mount={paint_thumbnail(element, knot)}
-      ></canvas>
+    <button
+      class="plain open"
+      aria-label="Put knot {@number} on the dials"
+      on.click={put_on_dials(knot)}
+    >
+      <Thumbnail knot={knot}/>
       <span>{@number}</span>
     </button>
     <button
@@ -94,8 +88,23 @@ view Tile(knot: Knot) {
   </div>
 }
 
-fn paint_thumbnail(canvas: HTMLCanvasElement, knot: Knot) {
+pub fn put_on_dials(knot: Knot) {
+  workshop.set(knot.setting)
+  Window.scroll_to("top")
+}
+
+// It's painted just once, so give it a key if its knot can change.
+pub view Thumbnail(knot: Knot, color: Color = gold) {
+  <canvas
+    width={thumbnail_size}
+    height={thumbnail_size}
+    aria-hidden="true"
+    on.mount={paint_thumbnail(element, knot, color)}
+  ></canvas>
+}
+
+fn paint_thumbnail(canvas: HTMLCanvasElement, knot: Knot, color: Color) {
   pen = canvas.get_context("2d") else return
   middle = thumbnail_size / 2.0
-  bauble.paint(pen, knot.setting, Spot { x: middle, y: middle }, 0.94 * middle, gold)
+  bauble.paint(pen, knot.setting, Spot { x: middle, y: middle }, 0.94 * middle, color)
 }

@@ -1,7 +1,8 @@
 // Steps that the page's tests share.
 import json
 import test_tabs { BrowserTab, TestColor, css, open_blank_tab }
-import ./waves { Setting }
+import ./samples { setting_of, tied }
+import ./waves { Frequency, Phase, Setting }
 
 // With reduced motion the stage is painted only when it changes, which keeps the tests quick.
 pub fn open_still(address: Str = "/") -> BrowserTab {
@@ -47,6 +48,67 @@ pub fn open_with(settings: [Setting]) -> BrowserTab {
   save_elsewhere(tab, settings)
   tab.reload()
   tab
+}
+
+pub fn messages(tab: BrowserTab) -> List<Text> { tab.texts(css(".toasts")).filter(it => it != "") }
+
+pub fn notices(tab: BrowserTab) -> List<Text> { tab.texts(css(".alert")) }
+
+pub fn numbers(settings: [Setting]) -> List<Text> {
+  settings.map(it => "{tied(it).determinant.with_commas()}")
+}
+
+// Whether the page shows these knots, and has saved these very settings for them.
+pub fn has_card(tab: BrowserTab, settings: [Setting]) -> Bool {
+  collected(tab) == numbers(settings) and saved_settings(tab) == settings
+}
+
+// The album's count, which its heading and the link to it have to agree on.
+pub fn progress(tab: BrowserTab) -> Text {
+  count = tab.texts(css("#album h2 span")).join("")
+  expect tab.texts(css("a[href='#album']")) == ["Your album: {count}"]
+  count
+}
+
+// All that a place says.
+pub fn place_text(tab: BrowserTab, determinant: Int) -> Text {
+  tab.texts(css("#place-{determinant} > :not(.picture)")).join(" ")
+}
+
+// The album's saved settings, in their places' order.
+pub fn saved_album(tab: BrowserTab) -> List<Setting> {
+  in_order(json.parse(tab.stored(:local, "album") else "").at("settings").decode<List<Setting>>())
+}
+
+pub fn in_order(settings: [Setting]) -> List<Setting> {
+  settings.sorted_by(it => tied(it).determinant)
+}
+
+// Whether the album shows just these knots, and has saved these very settings for them.
+pub fn has_album(tab: BrowserTab, settings: [Setting]) -> Bool {
+  tab.texts(css(".filled .number")) == numbers(in_order(settings))
+    and progress(tab) == "{settings.size} of 43"
+    and saved_album(tab) == in_order(settings)
+}
+
+pub fn save_album_elsewhere(tab: BrowserTab, settings: [Setting], is_heard: Bool = true) {
+  saved = "\{\"settings\":{json.encode<List<Setting>>(settings)}}"
+  tab.store(:local, "album", saved, is_heard: is_heard)
+}
+
+pub fn open_with_album(card: [Setting], album: [Setting]) -> BrowserTab {
+  tab = open_still()
+  save_elsewhere(tab, card)
+  save_album_elsewhere(tab, album)
+  tab.reload()
+  tab
+}
+
+// The frequencies and phases on the dials.
+pub fn on_dials(tab: BrowserTab) -> Setting {
+  shown = tab.texts(css(".dial [aria-pressed=true], .dial h2 span"))
+  [p, a, q, b, r, c] = shown.filter_map(it => it.replace("°", "").to_int()) else panic("no dials")
+  setting_of((Frequency(a), Frequency(b), Frequency(c)), (Phase(p), Phase(q), Phase(r)))
 }
 
 pub const card_picture = css("#card-picture")

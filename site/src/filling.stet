@@ -1,0 +1,34 @@
+// The state of the album, which is kept in the browser.
+import storage
+import ./album { Album }
+import ./keeping
+import ./saved { Saved, read }
+
+live saved = storage.slot("album", Saved {}, from_text: read)
+live stored = Album(@saved.value.settings)
+
+// A card may be older than the album, and opening the page saves nothing. So the card's knots are
+// laid over what's stored, until the next save takes them in.
+pub live filled = @stored.with_knots(keeping.kept.knots)
+
+// What to say of saved knots that couldn't be read. Any save makes a new `Saved`, which ends it.
+pub live notice: Text? = match @saved.value.unreadable {
+  0 if @saved.is_unreadable => "Your album couldn't be read."
+  0 => none
+  count => "{count.with_noun("album knot", "album knots")} couldn't be read."
+}
+
+// Saves any knots that are in the album only because they're on the card.
+pub fn take_in_card() {
+  album = newest()
+  if album.knots.size > @stored.knots.size or @saved.has_failed { save(album) }
+}
+
+// The tab may have missed another's save, of the album or of the card.
+fn newest() -> Album {
+  keeping.catch_up()
+  @saved.read_again()
+  @filled
+}
+
+fn save(album: Album) { @saved.set(Saved { settings: album.settings() }) }

@@ -1,0 +1,111 @@
+import json
+import test_tabs { BrowserTab, becomes_true }
+import ./design { Design }
+import ./link { Sent }
+import ./samples {
+  near_miss, other_65, setting_of, square_knot, starting_65, stevedore, three_twist,
+}
+import ./tabs {
+  collected, has_album, has_card, notices, open_still, open_with, open_with_album, place_text,
+  progress, save_album_elsewhere, save_elsewhere, saved_settings,
+}
+import ./waves { Setting }
+
+with test_tabs
+
+const hang_it = "Hang it on the card"
+
+test "a card that's older than the album fills it without a save, and its knots outlast it" {
+  tab = open_with([three_twist(), stevedore()])
+  expect progress(tab) == "2 of 43"
+  expect place_text(tab, 7) == "7 On your card" and place_text(tab, 9) == "9 On your card"
+  expect tab.stored_keys(:local) == ["knots"]
+
+  tab.click(each("Take all down", "Take down knot 7"))
+  tab.reload()
+  expect has_album(tab, [three_twist(), stevedore()])
+}
+
+test "a saved setting that was left off the card fills no place" {
+  tab = open_with([near_miss(), stevedore(), square_knot()])
+  tab.click("Take all down")
+  expect has_album(tab, [stevedore()])
+}
+
+test "a knot that's hung fills an empty place, and leaves a filled one alone" {
+  before: List<Setting> = each([], [other_65()])
+  tab = open_with_album([], before)
+  tab.click(hang_it)
+  expect has_card(tab, [starting_65()]) and has_album(tab, [before.first() else starting_65()])
+}
+
+test "the knots that Collect hangs fill their places" {
+  tab = open_still()
+  tab.set_frame_rate(4)
+  tab.click("Collect from random settings")
+  expect becomes_true(5s, () => collected(tab).size >= 3)
+  tab.click("Stop collecting")
+  expect has_album(tab, saved_settings(tab))
+}
+
+test "a take-down loses nothing, even if the tab has missed saves of the card and the album" {
+  tab = open_with([three_twist()])
+  save_elsewhere(tab, [three_twist(), stevedore(), starting_65()], is_heard: false)
+  save_album_elsewhere(tab, [other_65()], is_heard: false)
+  tab.click("Take all down")
+  expect has_card(tab, []) and has_album(tab, [three_twist(), stevedore(), other_65()])
+}
+
+test "what couldn't be saved stays in the album, and is saved once there's room" {
+  tab = open_with([three_twist(), stevedore()])
+  tab.set_storage_full(true)
+  tab.click("Take down knot 7")
+  tab.click(hang_it)
+  tab.click("Take down knot 65")
+  expect collected(tab) == ["9"] and progress(tab) == "3 of 43"
+
+  tab.set_storage_full(false)
+  tab.click("Take down knot 9")
+  tab.reload()
+  expect has_card(tab, []) and has_album(tab, [three_twist(), stevedore(), starting_65()])
+}
+
+fn open_with_text(card: [Setting], album: Str) -> BrowserTab {
+  tab = open_with(card)
+  tab.store(:local, "album", album)
+  tab.reload()
+  tab
+}
+
+test "what can't be read is told of until the album changes, and is then kept aside" {
+  set_time_limit(120s)
+  (text, words, aside) = each(
+    (json.fill(`{"settings":["tinsel",7]}`), "2 album knots couldn't be read.", "album.replaced"),
+    (`{"settings":[{"wid`, "Your album couldn't be read.", "album.unread"),
+  )
+  tab = open_with_text([three_twist(), stevedore()], text)
+  tab.drag("Put knot 7 on the dials", "Take down knot 9")
+  expect collected(tab) == ["9", "7"] and progress(tab) == "2 of 43"
+  expect notices(tab) == [words] and tab.stored(:local, "album") == text
+
+  tab.click(hang_it)
+  expect notices(tab).is_empty() and tab.stored(:local, aside) == text
+  expect has_album(tab, [three_twist(), stevedore(), starting_65()])
+}
+
+test "a change to the card alone doesn't end the album's notice" {
+  text = json.fill(`{"settings":[?,"tinsel",?]}`, three_twist(), other_65())
+  tab = open_with_text([three_twist()], text)
+  for control in ["Take down knot 7", "Undo", hang_it] { tab.click(control) }
+  expect notices(tab) == ["1 album knot couldn't be read."] and tab.stored(:local, "album") == text
+}
+
+test "a link neither shows the album nor fills it" {
+  text = json.fill(`{"settings":[?,"tinsel"]}`, three_twist())
+  tab = open_with_text([], text)
+  sent = Sent { settings: [starting_65(), setting_of((5, 7, 9), (10, 30, 0))], design: Design {} }
+  tab.visit("/?card={link.write(sent)}")
+  expect tab.is_visible("A card for you") and not tab.screen().contains("album")
+  tab.click("Make your own")
+  expect progress(tab) == "1 of 43" and tab.stored(:local, "album") == text
+}

@@ -1,0 +1,61 @@
+// The album's places, and the link to them.
+import icons { Icon }
+import ./filling
+import ./keeping
+import ./knot { Knot, least_gap }
+import ./paint/lights
+import ./paint/pen { Color }
+import ./places { Place }
+import ./shelf { Thumbnail, put_on_dials }
+
+const colors = lights.colors(:festive)
+
+live progress = "{filling.filled.knots.size} of {places.all.size}"
+
+pub view AlbumLink() {
+  <a class="end" href="#album">"Your album: {@progress}"<Icon name={icons.arrow_down}/></a>
+}
+
+pub view Gallery() {
+  <section class="album stack" id="album" aria-label="Your album">
+    <h2>"Your album " <span>{@progress}</span></h2>
+    <p class="about">
+      "There's a place for each determinant that a knot with a gap of at least {least_gap} mm can have. "
+      "A place stands for a determinant, which different knots can share."
+    </p>
+    <ul class="places">
+      for i, place in places.all { <Pocket place={place} color={colors[i % colors.size]}/> }
+    </ul>
+  </section>
+}
+
+view Pocket(place: Place, color: Color) {
+  live number = place.determinant.with_commas()
+  live held = filling.filled.knots.get(place.determinant)
+
+  <li
+    class="place"
+    id="place-{place.determinant}"
+    class.filled={@held is not none}
+    style.--tint="rgb({color.red} {color.green} {color.blue})"
+  >
+    if @held is some(knot) {
+      <button
+        class="plain picture"
+        aria-label="Put the album's {@number} on the dials"
+        on.click={put_on_dials(knot)}
+      >
+        <Thumbnail key={knot.setting} knot={knot} color={color}/>
+      </button>
+    } else {
+      <div class="picture missing" role="img" aria-label="Not found yet">"?"</div>
+    }
+    <span class="number">{@number}</span>
+    if place.is_rare { <span class="rare">"Rare"</span> }
+    if @held is some(knot) { <Offer knot={knot}/> }
+  </li>
+}
+
+view Offer(knot: Knot) {
+  if keeping.kept.has(knot) { <span class="offer hung">"On your card"</span> }
+}

@@ -1,0 +1,58 @@
+import test_tabs { BrowserTab, css }
+import ./samples { other_65, rarest, square_knot, starting_65, stevedore, three_twist }
+import ./strand
+import ./tabs { on_dials, open_still, open_with_album, progress, save_album_elsewhere }
+import ./waves { Setting }
+
+with test_tabs
+
+test "a new browser's album has 43 empty places, and eight are rare" {
+  tab = open_still()
+  expect progress(tab) == "0 of 43" and tab.count(css(".place canvas")) == 0
+  expect tab.texts(css(".place .number")).join("; ")
+    == "1; 7; 9; 15; 17; 23; 25; 33; 49; 63; 65; 73; 89; 105; 121; 145; 153; 169; 209; 249; 289; 423; 441; 455; 505; 639; 681; 1,025; 1,849; 2,009; 2,415; 3,425; 3,479; 4,095; 8,281; 14,641; 16,225; 26,257; 35,055; 43,681; 81,345; 83,647; 129,761"
+  expect tab.texts(css(".place:has(.rare) .number")).join("; ")
+    == "23; 33; 505; 681; 2,009; 3,425; 14,641; 83,647"
+  expect tab.texts(css(".rare")) == List.filled(8, "Rare")
+  expect tab.has_text(
+    css("#album"),
+    "A place stands for a determinant, which different knots can share.",
+  )
+
+  tab.click("Your album: 0 of 43")
+  expect 0.0 <= tab.bounding_box(css("#album h2")).y < 100.0
+}
+
+test "a place's picture puts the album's setting on the dials, and not the card's" {
+  tab = open_with_album([starting_65()], [other_65()])
+  tab.click("Put the album's 65 on the dials")
+  expect on_dials(tab) == other_65() and tab.bounding_box("The string of lights").y > 0.0
+}
+
+// Whether the picture is lit wherever this string crosses the ball's middle lines.
+fn shows(tab: BrowserTab, determinant: Int, setting: Setting) -> Bool {
+  picture = css("#place-{determinant} canvas")
+  size = tab.bounding_box(picture).width
+  strand.path(setting).filter(it => it.x.abs() < 0.01 or it.y.abs() < 0.01).all(it => {
+    color = tab.color_at(picture, size * (0.5 + 0.376 * it.x), size * (0.5 - 0.376 * it.y))
+    max(color.r, max(color.g, color.b)) > 90
+  })
+}
+
+test "a place shows its own setting's picture, and follows it when that's replaced" {
+  set_time_limit(120s)
+  tab = open_with_album([], [three_twist(), stevedore()])
+  expect shows(tab, 7, three_twist()) and shows(tab, 9, stevedore())
+  expect not shows(tab, 9, square_knot())
+  save_album_elsewhere(tab, [three_twist(), square_knot()])
+  expect shows(tab, 9, square_knot())
+}
+
+test "the album fits a phone" {
+  tab = open_with_album(rarest()[..5], rarest())
+  tab.resize(each(320, 390), 700)
+  expect not tab.overflows_horizontally(css("html"))
+  for it in places.all {
+    expect not tab.overflows_horizontally(css("#place-{it.determinant}"))
+  }
+}
