@@ -4,7 +4,8 @@ import ./collector { SurpriseButton }
 import ./designer { CardMaker }
 import ./dials { Dials }
 import ./filling
-import ./gallery { AlbumLink, Gallery }
+import ./gallery { Gallery }
+import ./keeper { Keeper }
 import ./keeping
 import ./paint/pen { Ink, Lettering }
 import ./readout { Readout }
@@ -50,7 +51,7 @@ view Workshop() {
       <Dials/>
       <Readout/>
       <Hanging><SurpriseButton/></Hanging>
-      <div class="row"><AlbumLink/></div>
+      <Keeper/>
     </div>
   </section>
 }

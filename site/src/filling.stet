@@ -1,7 +1,10 @@
 // The state of the album, which is kept in the browser.
 import storage
+import widgets/toasts
 import ./album { Album }
 import ./keeping
+import ./knot { Knot }
+import ./places
 import ./saved { Saved, read }
 
 live saved = storage.slot("album", Saved {}, from_text: read)
@@ -10,6 +13,8 @@ live stored = Album(@saved.value.settings)
 // A card may be older than the album, and opening the page saves nothing. So the card's knots are
 // laid over what's stored, until the next save takes them in.
 pub live filled = @stored.with_knots(keeping.kept.knots)
+
+pub live progress = "{@filled.knots.size} of {places.all.size}"
 
 // What to say of saved knots that couldn't be read. Any save makes a new `Saved`, which ends it.
 pub live notice: Text? = match @saved.value.unreadable {
@@ -22,6 +27,30 @@ pub live notice: Text? = match @saved.value.unreadable {
 pub fn take_in_card() {
   album = newest()
   if album.knots.size > @stored.knots.size or @saved.has_failed { save(album) }
+}
+
+// Returns whether the knot filled an empty place.
+pub fn keep(knot: Knot) -> Bool {
+  var album = newest()
+  is_new = album.fill(knot)
+  if is_new { save(album) }
+  is_new
+}
+
+pub action keep_instead(knot: Knot) {
+  overlap if running
+
+  displaced = put_in_place(knot) else return
+  message = "Replaced the album's {knot.determinant.with_commas()}."
+  if await toasts.show_with_button(message, "Undo") { _ = put_in_place(displaced) }
+}
+
+// Returns the knot that it displaced, which is none if another tab had kept this very one.
+fn put_in_place(knot: Knot) -> Knot? {
+  var album = newest()
+  displaced = album.replace(knot)
+  if album != @filled { save(album) }
+  displaced
 }
 
 // The tab may have missed another's save, of the album or of the card.

@@ -1,5 +1,3 @@
-a { display: inline-flex; align-items: center; gap: 0.25rem }
-
 .album { margin-top: 3.5rem; padding-top: 2rem; border-top: 1px solid var(--line) }
 
 h2 { font: 1.6rem var(--font-heading) }

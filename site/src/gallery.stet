@@ -1,5 +1,4 @@
-// The album's places, and the link to them.
-import icons { Icon }
+// The album's places.
 import ./filling
 import ./keeping
 import ./knot { Knot, least_gap }
@@ -10,15 +9,9 @@ import ./shelf { Thumbnail, put_on_dials }
 
 const colors = lights.colors(:festive)
 
-live progress = "{filling.filled.knots.size} of {places.all.size}"
-
-pub view AlbumLink() {
-  <a class="end" href="#album">"Your album: {@progress}"<Icon name={icons.arrow_down}/></a>
-}
-
 pub view Gallery() {
   <section class="album stack" id="album" aria-label="Your album">
-    <h2>"Your album " <span>{@progress}</span></h2>
+    <h2>"Your album " <span>{filling.progress}</span></h2>
     <p class="about">
       "There's a place for each determinant that a knot with a gap of at least {least_gap} mm can have. "
       "A place stands for a determinant, which different knots can share."

@@ -2,7 +2,7 @@
 import json
 import test_tabs { BrowserTab, TestColor, css, open_blank_tab }
 import ./samples { setting_of, tied }
-import ./waves { Frequency, Phase, Setting }
+import ./waves { Axis, Frequency, Phase, Setting, Wave }
 
 // With reduced motion the stage is painted only when it changes, which keeps the tests quick.
 pub fn open_still(address: Str = "/") -> BrowserTab {
@@ -109,6 +109,18 @@ pub fn on_dials(tab: BrowserTab) -> Setting {
   shown = tab.texts(css(".dial [aria-pressed=true], .dial h2 span"))
   [p, a, q, b, r, c] = shown.filter_map(it => it.replace("°", "").to_int()) else panic("no dials")
   setting_of((Frequency(a), Frequency(b), Frequency(c)), (Phase(p), Phase(q), Phase(r)))
+}
+
+// Works the dials as a person would, from whatever they show.
+pub fn dial(tab: BrowserTab, setting: Setting) {
+  shown = on_dials(tab)
+  for axis in Axis.all {
+    Wave { frequency, phase } = setting.wave(axis)
+    if shown.wave(axis).frequency != frequency { tab.click("{axis.label} frequency {frequency}") }
+    if shown.wave(axis).phase != phase { click_on_ring(tab, "{axis.label} phase", F64(phase)) }
+  }
+
+  expect on_dials(tab) == setting
 }
 
 pub const card_picture = css("#card-picture")
