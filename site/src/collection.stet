@@ -119,6 +119,29 @@ pub fn Collection.insert(edit self, position: Size, candidate: Knot) {
   @knots.insert(min(position, @knots.size), candidate)
 }
 
+// The card with this knot in the position of the one that has its determinant. If none has, as when
+// another tab has taken that down, the knot is just added.
+pub fn Collection.swapped(self, candidate: Knot) -> Collection {
+  spec is_clear = candidate.pass.millimeters >= 20
+  spec is_new = every it in @knots { it.determinant != candidate.determinant }
+  spec is_added = is_clear and is_new and @knots.size < capacity
+  claim result.knots.size == @knots.size + Int(is_added)
+  claim if is_added { result.knots[@knots.size].setting == candidate.setting }
+  claim every i, it in @knots {
+    gives_way = is_clear and it.determinant == candidate.determinant
+    result.knots[i].setting == if gives_way { candidate.setting } else { it.setting }
+  }
+
+  var card = self
+  if card.add(candidate) is some(:determinant_taken) {
+    position = card.knots.find_where(it => it.determinant == candidate.determinant)
+      else panic("no knot has the determinant")
+    card.knots[position] = candidate
+  }
+
+  card
+}
+
 pub fn Collection.filter(self, stays: pure fn(Knot) -> Bool) -> Collection {
   Collection { knots: @knots.filter(stays) }
 }

@@ -1,4 +1,5 @@
 // The album's places.
+import icons { Icon }
 import ./filling
 import ./keeping
 import ./knot { Knot, least_gap }
@@ -26,7 +27,9 @@ view Pocket(place: Place, color: Color) {
   live number = place.determinant.with_commas()
   live held = filling.filled.knots.get(place.determinant)
 
+  // The place takes the focus when its button goes.
   <li
+    tabindex="-1"
     class="place"
     id="place-{place.determinant}"
     class.filled={@held is not none}
@@ -50,5 +53,23 @@ view Pocket(place: Place, color: Color) {
 }
 
 view Offer(knot: Knot) {
-  if keeping.kept.has(knot) { <span class="offer hung">"On your card"</span> }
+  live number = knot.determinant.with_commas()
+
+  if keeping.kept.has(knot) {
+    <span class="offer hung">"On your card"</span>
+  } else if keeping.kept.refusal(knot) is some(:determinant_taken) {
+    <button class="offer small" aria-label="Swap {@number}" on.click={keeping.swap_in(knot)}>
+      <Icon name={icons.arrow_left_right}/>"Swap"
+    </button>
+  } else {
+    <button
+      class="offer small"
+      aria-label="Hang {@number}"
+      title={if keeping.kept.is_full() { "Your card is full." } else { none }}
+      disabled={keeping.kept.is_full()}
+      on.click={keeping.hang(knot)}
+    >
+      <Icon name={icons.plus}/>"Hang"
+    </button>
+  }
 }

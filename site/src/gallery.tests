@@ -1,7 +1,10 @@
-import test_tabs { BrowserTab, css }
-import ./samples { other_65, rarest, square_knot, starting_65, stevedore, three_twist }
+import test_tabs { BrowserTab, css, wait }
+import ./samples { other_65, rarest, square_knot, starting_65, stevedore, three_twist, tied }
 import ./strand
-import ./tabs { on_dials, open_still, open_with_album, progress, save_album_elsewhere }
+import ./tabs {
+  dial, has_album, has_card, messages, on_dials, open_still, open_with, open_with_album, place_text,
+  progress, save_album_elsewhere, save_elsewhere,
+}
 import ./waves { Setting }
 
 with test_tabs
@@ -55,4 +58,68 @@ test "the album fits a phone" {
   for it in places.all {
     expect not tab.overflows_horizontally(css("#place-{it.determinant}"))
   }
+}
+
+test "knots that were taken down can be hung again from the album, each at the end" {
+  tab = open_with([three_twist(), stevedore()])
+  tab.click("Take all down")
+  tab.reload()
+  expect has_card(tab, []) and place_text(tab, 7) == "7 Hang"
+  tab.click("Hang 9")
+  expect tab.is_focused(css("#place-9"))
+  tab.click("Hang 7")
+  expect has_card(tab, [stevedore(), three_twist()]) and place_text(tab, 7) == "7 On your card"
+}
+
+test "Hang waits for room on the card" {
+  set_time_limit(120s)
+  tab = open_with(rarest())
+  tab.click("Keep it in the album")
+  expect progress(tab) == "16 of 43" and tab.is_disabled("Hang 65")
+  tab.click("Take down knot 423")
+  expect progress(tab) == "16 of 43"
+  tab.click("Hang 65")
+  expect has_card(tab, rarest().filter(it => tied(it).determinant != 423) + [starting_65()])
+}
+
+test "Swap takes the card's knot down with Undo, and leaves the album alone" {
+  set_time_limit(120s)
+  (card, swapped) =
+    ([three_twist(), starting_65(), stevedore()], [three_twist(), other_65(), stevedore()])
+  tab = open_with(card)
+  tab.set_frame_rate(4)
+  dial(tab, other_65())
+  tab.click("Keep this one instead")
+  tab.hover(css("h1"))
+  wait(11s)
+  expect place_text(tab, 65) == "65 Swap"
+
+  tab.click("Swap 65")
+  expect has_card(tab, swapped) and has_album(tab, swapped)
+  expect messages(tab) == ["Took down knot 65. Undo ×"] and place_text(tab, 65) == "65 On your card"
+  tab.click("Undo")
+  expect has_card(tab, card) and has_album(tab, swapped)
+  expect messages(tab) == ["Took down 1 knot to make room. Undo ×"]
+}
+
+test "Swap works on a full card" {
+  set_time_limit(120s)
+  tab = open_with_album(rarest()[..3] + [starting_65()] + rarest()[4..], [other_65()])
+  tab.click("Swap 65")
+  expect has_card(tab, rarest()[..3] + [other_65()] + rarest()[4..])
+}
+
+test "Swap goes by the newest card, and takes nothing down if the old knot has gone" {
+  elsewhere: List<Setting> = each([three_twist()], [three_twist(), other_65()])
+  tab = open_with_album([starting_65()], [other_65()])
+  save_elsewhere(tab, elsewhere, is_heard: false)
+  tab.click("Swap 65")
+  expect has_card(tab, [three_twist(), other_65()]) and messages(tab).is_empty()
+}
+
+test "Hang never takes down a knot that the tab hadn't heard of" {
+  tab = open_with_album([], [other_65()])
+  save_elsewhere(tab, [starting_65()], is_heard: false)
+  tab.click("Hang 65")
+  expect has_card(tab, [starting_65()]) and place_text(tab, 65) == "65 Swap"
 }

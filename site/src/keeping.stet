@@ -53,6 +53,13 @@ pub action take_down(knot: Knot) {
   await offer_undo(taken, "Took down knot {knot.determinant.with_commas()}.")
 }
 
+pub action swap_in(knot: Knot) {
+  overlap if running
+
+  taken = swap_card(card => card.swapped(knot))
+  await offer_undo(taken, "Took down knot {knot.determinant.with_commas()}.")
+}
+
 pub action clear() {
   overlap if running
 
