@@ -5,7 +5,7 @@ import ./designer { CardMaker }
 import ./dials { Dials }
 import ./filling
 import ./gallery { Gallery }
-import ./keeper { Keeper }
+import ./keeper { Clue, Keeper }
 import ./keeping
 import ./paint/pen { Ink, Lettering }
 import ./readout { Readout }
@@ -49,6 +49,7 @@ view Workshop() {
     <Stage/>
     <div class="controls">
       <Dials/>
+      <Clue/>
       <Readout/>
       <Hanging><SurpriseButton/></Hanging>
       <Keeper/>

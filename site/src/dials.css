@@ -2,6 +2,7 @@
   display: grid;
   grid-template-columns: repeat(3, minmax(0, 1fr));
   gap: clamp(0.875rem, 1.5vw, 1.25rem);
+  scroll-margin-top: 1rem;
 }
 
 .dial { display: grid; gap: 0.375rem }

@@ -8,7 +8,7 @@ const ring_radius = 50.0
 const graph_reach = 32.0
 
 pub view Dials() {
-  <div class="dials">
+  <div class="dials" id="dials">
     for axis in Axis.all { <Dial axis={axis}/> }
   </div>
   <p class="hint">
@@ -85,6 +85,7 @@ view PhaseRing(axis: Axis) {
   }
 
   <svg
+    id="phase-{axis.name}"
     viewBox="-62 -62 124 124"
     role="slider"
     tabindex="0"

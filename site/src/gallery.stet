@@ -7,6 +7,7 @@ import ./paint/lights
 import ./paint/pen { Color }
 import ./places { Place }
 import ./shelf { Thumbnail, put_on_dials }
+import ./workshop
 
 const colors = lights.colors(:festive)
 
@@ -48,8 +49,20 @@ view Pocket(place: Place, color: Color) {
     }
     <span class="number">{@number}</span>
     if place.is_rare { <span class="rare">"Rare"</span> }
-    if @held is some(knot) { <Offer knot={knot}/> }
+    if @held is some(knot) {
+      <Offer knot={knot}/>
+    } else {
+      <button class="offer small ghost" aria-label="Hint for {@number}" on.click={give_hint(place)}>
+        <Icon name={icons.lightbulb}/>"Hint"
+      </button>
+    }
   </li>
+}
+
+fn give_hint(place: Place) {
+  workshop.follow_hint(place)
+  Window.focus("phase-depth")
+  Window.scroll_to("dials")
 }
 
 view Offer(knot: Knot) {

@@ -51,3 +51,15 @@ pub view Keeper() {
     <p class="hint" id="keep-reason" role="status">{explain()}</p>
   </div>
 }
+
+pub view Clue() {
+  live sought = workshop.hinted?.determinant
+  live is_shown = @sought is some(determinant) and not filling.filled.knots.has(determinant)
+
+  // It's there even when it's empty, so that a screen reader hears its words arrive.
+  <p id="clue" role="status" class={if @is_shown { "clue" } else { "sr-only" }}>
+    if @is_shown and @sought is some(determinant) {
+      <Icon name={icons.lightbulb}/>"Turn the depth dial to find {determinant.with_commas()}."
+    }
+  </p>
+}

@@ -66,4 +66,11 @@ fn place(
 
 fn wave(dial: (Frequency, Phase)) -> Wave { Wave { frequency: dial.0, phase: dial.1 } }
 
+// Whether the depth dial alone leads from the hint to this setting.
+pub fn Place.hint_reaches(self, setting: Setting) -> Bool {
+  claim result == (setting.width == @hint.width and setting.height == @hint.height and setting.depth.frequency == @hint.depth.frequency)
+
+  setting == @hint.with_wave(:depth, Wave { ..@hint.depth, phase: setting.depth.phase })
+}
+
 pub fn has(determinant: Int) -> Bool { all.any(it => it.determinant == determinant) }

@@ -2,6 +2,7 @@
 import ./clearance
 import ./crossings
 import ./knot
+import ./places { Place }
 import ./sides { Side, seen_from }
 import ./watch { Watch }
 import ./waves { Axis, Setting, Wave }
@@ -17,6 +18,9 @@ pub var watch = Watch(knot.tie(first_setting) else panic("the first setting touc
 // The side from which the knot is shown as a flat diagram, or none for the lights.
 pub var side: Side? = none
 
+// The place whose hint is being followed.
+pub var hinted: Place? = none
+
 pub live setting = @watch.setting
 pub live current = @watch.knot()
 pub live facing = seen_from(@setting, @side else :front)
@@ -26,8 +30,16 @@ pub live is_too_close = @current?.nearly_touches() else true
 
 pub fn read_from(chosen: Side?) { @side = chosen }
 
-pub fn set(chosen: Setting) { @watch.move_to(chosen) }
+pub fn set(chosen: Setting, is_same_gesture: Bool = false) {
+  @watch.move_to(chosen, is_same_gesture: is_same_gesture)
+  if @hinted is some(place) and not place.hint_reaches(chosen) { @hinted = none }
+}
+
+pub fn follow_hint(place: Place) {
+  set(place.hint)
+  @hinted = place
+}
 
 pub fn set_wave(axis: Axis, wave: Wave, is_same_gesture: Bool = false) {
-  @watch.move_to(@setting.with_wave(axis, wave), is_same_gesture: is_same_gesture)
+  set(@setting.with_wave(axis, wave), is_same_gesture: is_same_gesture)
 }
