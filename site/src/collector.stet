@@ -13,7 +13,7 @@ const most_tries = 2000
 
 var tally: Tally? = none
 
-fn fresh_rng() -> random.Rng { random.new(Random.bytes(8).load_le64(0)) }
+pub fn fresh_rng() -> random.Rng { random.new(Random.bytes(8).load_le64(0)) }
 
 // Returns none if there's no room. Another tab may have changed the card since this one last heard.
 fn try_to_keep(setting: Setting) -> Outcome? {

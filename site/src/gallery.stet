@@ -6,6 +6,7 @@ import ./knot { Knot, least_gap }
 import ./paint/lights
 import ./paint/pen { Color }
 import ./places { Place }
+import ./searcher { Searcher }
 import ./shelf { Thumbnail, put_on_dials }
 import ./workshop
 
@@ -18,6 +19,7 @@ pub view Gallery() {
       "There's a place for each determinant that a knot with a gap of at least {least_gap} mm can have. "
       "A place stands for a determinant, which different knots can share."
     </p>
+    <Searcher/>
     <ul class="places">
       for i, place in places.all { <Pocket place={place} color={colors[i % colors.size]}/> }
     </ul>

@@ -81,3 +81,52 @@ pub fn found_by_depth(from: Setting, determinant: Int) -> List<Setting> {
         and found.pass.millimeters >= 20
     )
 }
+
+// A clear knot for each of the album's places, in their order.
+pub fn whole_album() -> List<Setting> {
+  [
+    setting_of((2, 3, 5), (0, 135, 315)),
+    setting_of((2, 3, 7), (1, 153, 217)),
+    setting_of((2, 3, 5), (1, 145, 219)),
+    setting_of((3, 4, 5), (0, 91, 270)),
+    setting_of((2, 5, 7), (1, 156, 211)),
+    setting_of((3, 4, 7), (2, 114, 194)),
+    setting_of((3, 4, 7), (2, 100, 206)),
+    setting_of((3, 5, 8), (2, 71, 298)),
+    setting_of((2, 5, 7), (0, 140, 221)),
+    setting_of((4, 5, 7), (2, 70, 296)),
+    setting_of((3, 4, 7), (2, 90, 219)),
+    setting_of((2, 5, 9), (1, 148, 221)),
+    setting_of((2, 7, 9), (1, 152, 216)),
+    setting_of((3, 5, 8), (0, 96, 323)),
+    setting_of((5, 7, 9), (3, 66, 233)),
+    setting_of((4, 7, 9), (2, 71, 207)),
+    setting_of((3, 5, 8), (0, 92, 207)),
+    setting_of((4, 5, 9), (3, 75, 339)),
+    setting_of((3, 7, 8), (0, 90, 270)),
+    setting_of((4, 5, 7), (2, 84, 327)),
+    setting_of((2, 7, 9), (1, 142, 227)),
+    setting_of((4, 7, 9), (3, 64, 217)),
+    setting_of((4, 5, 9), (3, 70, 212)),
+    setting_of((4, 5, 9), (3, 65, 307)),
+    setting_of((4, 7, 9), (0, 83, 232)),
+    setting_of((4, 7, 9), (3, 62, 265)),
+    setting_of((4, 5, 9), (3, 86, 330)),
+    setting_of((5, 6, 7), (3, 60, 238)),
+    setting_of((5, 7, 9), (0, 55, 342)),
+    setting_of((5, 7, 8), (3, 69, 228)),
+    setting_of((5, 6, 7), (3, 68, 193)),
+    setting_of((5, 6, 7), (3, 70, 227)),
+    setting_of((5, 7, 8), (4, 58, 206)),
+    setting_of((5, 6, 7), (0, 56, 198)),
+    setting_of((5, 7, 8), (3, 51, 246)),
+    setting_of((5, 7, 9), (3, 71, 191)),
+    setting_of((5, 8, 9), (4, 53, 357)),
+    setting_of((5, 8, 9), (0, 54, 342)),
+    setting_of((7, 8, 9), (0, 350, 295)),
+    setting_of((5, 7, 9), (4, 64, 203)),
+    setting_of((7, 8, 9), (0, 272, 270)),
+    setting_of((7, 8, 9), (0, 329, 186)),
+    setting_of((7, 8, 9), (0, 349, 270)),
+  ]
+}
