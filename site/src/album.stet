@@ -25,15 +25,57 @@ pub spec fn Album.holds(self, place: Int, setting: Setting) -> Bool {
 
 // Ties each knot afresh, so that a saved determinant or gap never has to be taken on trust.
 pub fn Album.new(settings: [Setting]) -> Album {
+  claim every _, it in result.knots { settings.has(it.setting) }
+  claim result.has_first_of(settings)
+
+  // An album that was saved as its settings comes back with every place as it was.
+  claim every kept: Album {
+    if kept.is_listed_by(settings) { keeps(kept, result) and keeps(result, kept) }
+  }
+
   var album = Album {}
-  for setting in settings {
+  for at, setting in settings {
+    invariant every _, it in album.knots { settings[..at].has(it.setting) }
+    invariant album.has_first_of(settings[..at])
+
     if knot.tie(setting) is some(tied) { _ = album.fill(tied) }
+  }
+
+  prove every kept: Album {
+    if kept.is_listed_by(settings) { keeps(album, kept) }
+  }
+
+  prove every kept: Album {
+    if kept.is_listed_by(settings) {
+      every place, _ in kept.knots { album.knots.has(place) }
+    }
   }
 
   album
 }
 
-pub fn Album.settings(self) -> List<Setting> { @knots.values().map(it => it.setting) }
+// Each clear knot among these settings has its place filled, by itself or by an earlier one.
+pub spec fn Album.has_first_of(self, settings: [Setting]) -> Bool {
+  every i, setting in settings {
+    every it: Knot {
+      if it.setting == setting and belongs(it) {
+        @knots.get(it.determinant) is some(held) and any j in 0..=i { settings[j] == held.setting }
+      }
+    }
+  }
+}
+
+pub spec fn Album.is_listed_by(self, settings: [Setting]) -> Bool {
+  (every _, it in @knots { settings.has(it.setting) }) and every setting in settings {
+    any _, it in @knots { it.setting == setting }
+  }
+}
+
+pub fn Album.settings(self) -> List<Setting> {
+  claim @is_listed_by(result)
+
+  @knots.values().map(it => it.setting)
+}
 
 pub fn Album.is_complete(self) -> Bool { places.all.all(it => @knots.has(it.determinant)) }
 

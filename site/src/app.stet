@@ -1,5 +1,6 @@
 import router
 import widgets/toasts
+import ./album
 import ./collector { SurpriseButton }
 import ./designer { CardMaker }
 import ./dials { Dials }
@@ -15,6 +16,9 @@ import ./stage { Stage }
 import ./working { Working }
 
 with Lettering = Ink {}
+
+// Only "Keep this one instead" and its Undo use the one method that can change a filled place.
+claim never uses album.Album.replace except [filling.keep_instead]
 
 view Page() {
   <main class="dark" id="top">

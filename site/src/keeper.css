@@ -6,6 +6,7 @@ a { display: inline-flex; align-items: center; gap: 0.25rem }
   display: flex;
   align-items: center;
   gap: 0.625rem;
+  margin: 0;
   padding: 0.5rem 0.75rem;
   border-radius: 0.625rem;
   background: color-mix(in srgb, currentColor 14%, transparent);

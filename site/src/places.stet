@@ -68,7 +68,10 @@ fn wave(dial: (Frequency, Phase)) -> Wave { Wave { frequency: dial.0, phase: dia
 
 // Whether the depth dial alone leads from the hint to this setting.
 pub fn Place.hint_reaches(self, setting: Setting) -> Bool {
-  claim result == (setting.width == @hint.width and setting.height == @hint.height and setting.depth.frequency == @hint.depth.frequency)
+  claim result
+    == (setting.width == @hint.width
+      and setting.height == @hint.height
+      and setting.depth.frequency == @hint.depth.frequency)
 
   setting == @hint.with_wave(:depth, Wave { ..@hint.depth, phase: setting.depth.phase })
 }

@@ -99,5 +99,6 @@ test "the album can be completed by following its hints" {
 
   tab.reload()
   expect has_album(tab, kept) and progress(tab) == "43 of 43"
-  expect tab.is_disabled("Search for missing knots") and tab.has_text(css("#album"), "Congratulations!")
+  expect tab.is_disabled("Search for missing knots")
+    and tab.has_text(css("#album"), "Congratulations!")
 }
