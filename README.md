@@ -97,17 +97,35 @@ just before that take-down. It may have been hung in another tab.
   none did, there's no message.
 
 **The album can be completed: every clear knot has a place, and every hint leads to a clear knot for
-its place.** A place is "Rare" if under one in 1,000 random settings would fill it.
+its place.**
+- *Only tested,* since gaps use floating point. The tests measure every setting whose determinant has
+  no place, and the widest gap is 259,233's 19 mm. They take settings that differ only in where the lap
+  starts as one, unless the gap is 18 mm or more. They also follow all 43 hints, on the page too.
+- *Only tested:* that a hint's line comes and goes when it should. A place is "Rare" if under one in
+  1,000 random settings would fill it, which slow/count_places.stet checks by counting them all.
 
-**A filled place holds a clear knot with exactly that determinant.** Saved settings are judged afresh,
-and of two for one place the first stays. Unreadable ones are left off alone, as the card's are, until
-the album next changes. Opening the page saves nothing, and a link neither shows nor fills the album.
+**A filled place holds a clear knot with exactly that determinant.**
+- *Proved:* that's so in every album, and any clear knot fills its place if it has one that's empty.
+  When settings are opened, each is judged afresh, and of two for one place the first stays.
+- *Only tested:* that each place shows its own knot. Unreadable settings are left off as the card's
+  are, with "1 album knot couldn't be read." or "Your album couldn't be read." until the album is next
+  saved. Opening the page saves nothing, and a link neither shows nor fills the album.
 
 **Nothing that you do empties a place. Only "Keep this one instead" and its Undo change a filled one.**
-Each change goes to the newest saved album, even in a tab that has missed another's save.
+- *Proved:* no operation on an album empties a place. Only replacing changes a filled one, and then
+  just that one. Nothing but that button's action, with its Undo, ever replaces. An album's own
+  settings open as that very album.
+- *Only tested:* the browser's storage. The card's knots are saved in the album when one is hung, and
+  before any is taken down. Each change goes to the newest saved album, even in a tab that has missed
+  another's save. Undo puts the old setting back whatever is there, and a search counts just what it
+  added.
+- *Where that stops:* as with the card, of two saves a few milliseconds apart one may be lost. If the
+  browser refuses a save, the page says so, and tries again when a knot is next hung, kept or taken down.
 
 **Hang puts the album's knot at the card's end, and Swap puts it in the position of the card's knot
 with that determinant.** For the old knot, a swap is a take-down, with the usual Undo.
+- *Proved:* a swap changes that one position and no other, even on a full card.
+- *Only tested:* which of the two a place offers, and the messages.
 
 The proofs are about calls that return, and say nothing of what the page writes or draws. That's only
 tested, by reading back its text, some of its pixels, and the words and numbers that it paints on the
@@ -125,6 +143,13 @@ compared with the card on the page at sample points.
 - Saved text that's cut short, or has no list called "settings", counts as no list at all. At the next
   change it's kept aside in the browser, as "knots.unread". A list that had unreadable settings is
   kept as "knots.replaced".
+- The album is saved as "album", in the card's format, and unreadable text is kept aside in the same way.
+  Knots from a card that's older than the album are saved in it at the next hang, keep or take-down.
+  That counts as a change to the album, so it ends the album's notice.
+- In a tab that has missed a save, a button does no more than its label said. "Keep it in the album"
+  never replaces, and Hang never takes down. Swap just hangs its knot, if the old one has gone and
+  there's room.
+- A hint starts from a clear knot that's near the one to find, and gives the depth dial the focus.
 - A string that nearly touches itself still has its exact determinant shown. One that touches has none.
 - A diagram leaves out a crossing's number where there's no room for it, and has no numbers above 60
   crossings. The table always has them all.
@@ -133,17 +158,19 @@ compared with the card on the page at sample points.
 
 It's all in site/src, and each file's tests are beside it. atlas.tests tries every diagram, by taking
 one setting from each region of phases. slow/count_diagrams.stet counts them another way, which takes
-minutes of processor time, so run it by hand after a change to the crossing list.
+minutes of processor time, so run it by hand after a change to the crossing list. Likewise run
+slow/count_places.stet after a change to the gap or to how random settings are drawn.
 
 | Job | Files |
 |-|-|
-| The rules | waves, crossings (with its proof in proofs/), diagram, matrix (with its proof in laplace), clearance, knot, watch, collection, undo, hunt, link, saved |
+| The rules | waves, crossings (with its proof in proofs/), diagram, matrix (with its proof in laplace), clearance, knot, watch, collection, undo, hunt, link, saved, places, album |
 | Shapes to draw | space, sides, strand, scene, flat, design, layout |
 | Painting on a canvas | paint/, whose words go through the port `Lettering` so that tests can read them |
-| State | workshop, keeping |
-| Views | app, stage, dials, readout, working, shelf, collector, card, designer, sharing |
+| State | workshop, keeping (the card), filling (the album) |
+| Views | app, stage, dials, readout, working, shelf, collector, card, designer, sharing, gallery, keeper, searcher |
 
 It uses Stet's look, icons, toasts, extra/sortable, extra/data_table and extra/gestures. It leaves
 extra/zoomable, since a drag turns the ornament and doesn't pan it; widgets/tabs, since the four views
 are one canvas; and extra/undo, since going back to a whole earlier collection would drop all the knots
-hung since. The dials are drawn by hand, because a phase wraps round and no slider does.
+hung since. The album isn't an extra/data_table, since it's a grid of pictures in a fixed order. The
+dials are drawn by hand, because a phase wraps round and no slider does.

@@ -41,6 +41,7 @@ pub fn Album.new(settings: [Setting]) -> Album {
     if knot.tie(setting) is some(tied) { _ = album.fill(tied) }
   }
 
+  // No place has gained a knot that wasn't saved, and none has been left empty.
   prove every kept: Album {
     if kept.is_listed_by(settings) { keeps(album, kept) }
   }
@@ -65,6 +66,7 @@ pub spec fn Album.has_first_of(self, settings: [Setting]) -> Bool {
   }
 }
 
+// These are the album's settings, in any order.
 pub spec fn Album.is_listed_by(self, settings: [Setting]) -> Bool {
   (every _, it in @knots { settings.has(it.setting) }) and every setting in settings {
     any _, it in @knots { it.setting == setting }

@@ -17,7 +17,8 @@ pub view Gallery() {
     <h2>"Your album " <span>{filling.progress}</span></h2>
     <p class="about">
       "There's a place for each determinant that a knot with a gap of at least {least_gap} mm can have. "
-      "A place stands for a determinant, which different knots can share."
+      "A place stands for a determinant, which different knots can share. "
+      "A knot stays here when it's taken down, and can be hung again while your card has room."
     </p>
     <Searcher/>
     <ul class="places">
@@ -80,7 +81,6 @@ view Offer(knot: Knot) {
     <button
       class="offer small"
       aria-label="Hang {@number}"
-      title={if keeping.kept.is_full() { "Your card is full." } else { none }}
       disabled={keeping.kept.is_full()}
       on.click={keeping.hang(knot)}
     >
