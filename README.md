@@ -149,7 +149,7 @@ compared with the card on the page at sample points.
 - In a tab that has missed a save, a button does no more than its label said. "Keep it in the album"
   never replaces, and Hang never takes down. Swap just hangs its knot, if the old one has gone and
   there's room.
-- A hint starts from a clear knot that's near the one to find, and gives the depth dial the focus.
+- A place always has the same hint, and pressing it gives the depth dial the focus.
 - A string that nearly touches itself still has its exact determinant shown. One that touches has none.
 - A diagram leaves out a crossing's number where there's no room for it, and has no numbers above 60
   crossings. The table always has them all.
