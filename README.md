@@ -26,6 +26,9 @@ It's written in Stet, whose pages are experimental. It has been tried only in Ch
   hint with the depth dial. From the album, hang a knot, or swap it for the card's.
 - **Send it.** Choose the card's words and style, and save it as a picture or copy a link. Your
   knots, album and card are kept in your browser, and a link holds its whole card.
+- **Open a friend's card.** Its knots are listed in order, marked "You have this knot" or "New to you",
+  and "Keep the new ones" puts those in your album. One that only shares a determinant with yours
+  gets a third mark, since the page can't tell whether you have it.
 
 ## The rules
 
@@ -109,7 +112,7 @@ its place.**
   When settings are opened, each is judged afresh, and of two for one place the first stays.
 - *Only tested:* that each place shows its own knot. Unreadable settings are left off as the card's
   are, with "1 album knot couldn't be read." or "Your album couldn't be read." until the album is next
-  saved. Opening the page saves nothing, and a link neither shows nor fills the album.
+  saved. Opening the page saves nothing.
 
 **Nothing that you do empties a place. Only "Keep this one instead" and its Undo change a filled one.**
 - *Proved:* no operation on an album empties a place. Only replacing changes a filled one, and then
@@ -126,6 +129,17 @@ its place.**
 with that determinant.** For the old knot, a swap is a take-down, with the usual Undo.
 - *Proved:* a swap changes that one position and no other, even on a full card.
 - *Only tested:* which of the two a place offers, and the messages.
+
+**A friend's knot is "You have this knot" only if the album has that very setting, and "New to you"
+only if the album lacks its determinant.** If its place holds another setting, either mark would say
+more than equal determinants can show. So it's marked "Same number as yours", with a line on what that
+means, and it's neither counted as one that you have nor kept. Strings that were left off the card
+aren't listed, counted or kept.
+
+**A knot that you've just kept from a card is marked "You have this knot", also after a reload.**
+
+**A friend's card changes your album only when you press "Keep the new ones", and never changes your
+own card.** That keep goes to the newest saved album, and counts just what it added.
 
 The proofs are about calls that return, and say nothing of what the page writes or draws. That's only
 tested, by reading back its text, some of its pixels, and the words and numbers that it paints on the
