@@ -140,3 +140,16 @@ pub fn Album.replace(edit self, candidate: Knot) -> Knot? {
   @knots[candidate.determinant] = candidate
   if held?.setting == candidate.setting { none } else { held }
 }
+
+// What the album can say of a knot from elsewhere. It's undecided if its place holds another
+// setting, since that may or may not tie the same knot.
+pub type Standing = held | missing | undecided
+
+pub fn Album.standing(self, candidate: Knot) -> Standing {
+  // Equal determinants never count as proof of sameness, and only unequal ones show a difference.
+  claim (result == :held) == any _, it in @knots { it.setting == candidate.setting }
+  claim (result == :missing) == every _, it in @knots { it.determinant != candidate.determinant }
+
+  there = @knots.get(candidate.determinant) else return :missing
+  if there.setting == candidate.setting { :held } else { :undecided }
+}

@@ -14,6 +14,15 @@ test "a knot that isn't clear doesn't keep a later one out of its place" {
   expect Album([near_miss(), clear]).settings() == [clear]
 }
 
+test "a knot is held only with its very setting, and missing only if its determinant is" {
+  album = Album([stevedore()])
+  expect album.standing(tied(stevedore())) == :held
+  expect album.standing(tied(three_twist())) == :missing
+
+  // The square knot has the stevedore's determinant, and is known to be another knot.
+  expect album.standing(tied(square_knot())) == :undecided
+}
+
 type Step = fill(u8) | replace(u8) | hang(u8, u8) | reopen
 
 // Three pairs share a determinant, and one of those six isn't clear. The last has no place.
