@@ -100,7 +100,7 @@ test "a change to the card alone doesn't end the album's notice" {
   expect notices(tab) == ["1 album knot couldn't be read."] and tab.stored(:local, "album") == text
 }
 
-test "a link neither shows the album nor fills it" {
+test "opening a link shows neither the album nor its notice, and fills no place" {
   text = json.fill(`{"settings":[?,"tinsel"]}`, three_twist())
   tab = open_with_text([], text)
   sent = Sent { settings: [starting_65(), setting_of((5, 7, 9), (10, 30, 0))], design: Design {} }

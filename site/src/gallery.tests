@@ -1,9 +1,8 @@
 import test_tabs { BrowserTab, css, wait }
 import ./samples { other_65, rarest, square_knot, starting_65, stevedore, three_twist, tied }
-import ./strand
 import ./tabs {
   dial, has_album, has_card, messages, on_dials, open_still, open_with, open_with_album, place_text,
-  progress, save_album_elsewhere, save_elsewhere,
+  progress, save_album_elsewhere, save_elsewhere, thumbnail_shows,
 }
 import ./waves { Setting }
 
@@ -32,14 +31,8 @@ test "a place's picture puts the album's setting on the dials, and not the card'
   expect on_dials(tab) == other_65() and tab.bounding_box("The string of lights").y > 0.0
 }
 
-// Whether the picture is lit wherever this string crosses the ball's middle lines.
 fn shows(tab: BrowserTab, determinant: Int, setting: Setting) -> Bool {
-  picture = css("#place-{determinant} canvas")
-  size = tab.bounding_box(picture).width
-  strand.path(setting).filter(it => it.x.abs() < 0.01 or it.y.abs() < 0.01).all(it => {
-    color = tab.color_at(picture, size * (0.5 + 0.376 * it.x), size * (0.5 - 0.376 * it.y))
-    max(color.r, max(color.g, color.b)) > 90
-  })
+  thumbnail_shows(tab, css("#place-{determinant} canvas"), setting)
 }
 
 test "a place shows its own setting's picture, and follows it when that's replaced" {

@@ -5,8 +5,9 @@
   justify-content: center;
   gap: 1.5rem 3rem;
 
-  :global(canvas) { width: min(100%, max(22rem, 60vh)) }
+  > :global(canvas) { align-self: start; width: min(100%, max(22rem, 60vh)) }
   .stack { flex: 0 1 24rem }
+  .stack.listing { flex-grow: 1; max-width: 34rem }
   h2 { font: 1.75rem var(--font-heading) }
 }
 

@@ -3,6 +3,7 @@ import browser
 import icons { Icon }
 import widgets/toasts
 import ./card { Card, SaveButton }
+import ./checklist { Checklist }
 import ./collection { Collection }
 import ./link { Sent }
 
@@ -32,7 +33,7 @@ pub view Received(text: Str) {
   <section class="received" aria-label="A card for you">
     if @sent is some(card) {
       <Card knots={@knots} design={card.design}/>
-      <div class="stack">
+      <div class="stack" class.listing={not @knots.is_empty()}>
         <h2>"A card for you"</h2>
         <p>
           "Each bauble holds one closed loop of lights, tied by three waves. Its number is the knot's determinant, "
@@ -44,6 +45,7 @@ pub view Received(text: Str) {
           </p>
         }
         <div class="row"><MakeYourOwn/><SaveButton/></div>
+        if not @knots.is_empty() { <Checklist knots={@knots} bulbs={card.design.bulbs}/> }
       </div>
     } else {
       <div class="stack">

@@ -2,6 +2,7 @@
 import json
 import test_tabs { BrowserTab, TestColor, css, open_blank_tab }
 import ./samples { setting_of, tied }
+import ./strand
 import ./waves { Axis, Frequency, Phase, Setting, Wave }
 
 // With reduced motion the stage is painted only when it changes, which keeps the tests quick.
@@ -121,6 +122,15 @@ pub fn dial(tab: BrowserTab, setting: Setting) {
   }
 
   expect on_dials(tab) == setting
+}
+
+// Whether the picture is lit wherever this string crosses the ball's middle lines.
+pub fn thumbnail_shows(tab: BrowserTab, picture: Str, setting: Setting) -> Bool {
+  size = tab.bounding_box(picture).width
+  strand.path(setting).filter(it => it.x.abs() < 0.01 or it.y.abs() < 0.01).all(it => {
+    color = tab.color_at(picture, size * (0.5 + 0.376 * it.x), size * (0.5 - 0.376 * it.y))
+    max(color.r, max(color.g, color.b)) > 90
+  })
 }
 
 pub const card_picture = css("#card-picture")
