@@ -1,5 +1,5 @@
 .checklist { margin-top: 0.5rem; padding-top: 1.25rem; border-top: 1px solid var(--line) }
-.tally { font: 1.25rem var(--font-heading); font-variant-numeric: lining-nums }
+.tally { flex-grow: 1; font: 1.25rem var(--font-heading); font-variant-numeric: lining-nums }
 
 ol {
   display: grid;

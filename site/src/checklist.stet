@@ -14,7 +14,12 @@ pub view Checklist(knots: List<Knot>, bulbs: Bulbs) {
   live total = if knots.size == 1 { "1 knot" } else { "these {knots.size} knots" }
 
   <section class="checklist stack" aria-label="The knots on this card">
-    <p class="tally" role="status">"You already have {@held_count} of {@total}."</p>
+    <div class="row">
+      <p class="tally" role="status">"You already have {@held_count} of {@total}."</p>
+      <button disabled={not @standings.has(:missing)} on.click={filling.keep_new(knots)}>
+        <Icon name={icons.book_heart}/>"Keep the new ones"
+      </button>
+    </div>
     if @standings.has(:undecided) {
       <p class="hint">
         "Different knots can share a number. One that has the same number as yours, but another setting, "

@@ -37,6 +37,18 @@ pub fn keep(knot: Knot) -> Bool {
   is_new
 }
 
+// Fills whichever of these knots' places are empty, and says how many that was.
+pub fn keep_new(knots: [Knot]) {
+  before = newest()
+  after = before.with_knots(knots)
+  added = after.knots.size - before.knots.size
+  if added > 0 { save(after) }
+
+  // If the browser refused the save, the page says that instead.
+  if @saved.has_failed { return }
+  toasts.show("Added {added.with_noun("knot", "knots")} to your album.")
+}
+
 pub action keep_instead(knot: Knot) {
   overlap if running
 

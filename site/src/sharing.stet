@@ -25,7 +25,7 @@ pub view ShareButton(card: Sent) {
   }
 }
 
-// A card from someone else. It's only shown, and leaves this browser's own card alone.
+// A card from someone else. It leaves this browser's own card alone.
 pub view Received(text: Str) {
   live sent = link.parse(text)
   live knots = Collection(@sent?.settings else []).knots
