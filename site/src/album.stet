@@ -1,4 +1,5 @@
 // The knots in the album.
+import ./collection { Collection }
 import ./knot { Knot }
 import ./places
 import ./waves { Setting }
@@ -113,9 +114,44 @@ pub fn Album.with_knots(self, knots: [Knot]) -> Album {
     @holds(place, it.setting) or any other in knots { other.setting == it.setting }
   }
 
+  // A card's knots, which all differ, get in just if they were missing, each with its own setting.
+  spec all_differ = every later in 0..knots.size {
+    every earlier in 0..later { knots[earlier].determinant != knots[later].determinant }
+  }
+
+  claim every it in knots {
+    if all_differ and @would_gain(it) { result.holds(it.determinant, it.setting) }
+  }
+
+  claim if all_differ {
+    result.knots.size == @knots.size + knots.count(it => @would_gain(it))
+  }
+
   var album = self
-  for it in knots { _ = album.fill(it) }
+  for at, it in knots {
+    invariant keeps(self, album)
+    invariant every place, _ in album.knots {
+      @knots.has(place) or any i in 0..at { knots[i].determinant == place }
+    }
+
+    invariant every i in 0..at {
+      if all_differ and @would_gain(knots[i]) {
+        album.holds(knots[i].determinant, knots[i].setting)
+      }
+    }
+
+    invariant if all_differ {
+      album.knots.size == @knots.size + knots[..at].count(other => @would_gain(other))
+    }
+
+    _ = album.fill(it)
+  }
+
   album
+}
+
+pub spec fn Album.would_gain(self, candidate: Knot) -> Bool {
+  belongs(candidate) and not @knots.has(candidate.determinant)
 }
 
 // Puts the knot in its place, whatever is there. Returns the knot that it displaced, if any.
@@ -152,4 +188,16 @@ pub fn Album.standing(self, candidate: Knot) -> Standing {
 
   there = @knots.get(candidate.determinant) else return :missing
   if there.setting == candidate.setting { :held } else { :undecided }
+}
+
+// A missing knot that's kept from a card is then held, also once the album is saved and opened
+// again.
+pub proof fn kept_knot_is_held(before: Album, card: Collection, position: Size) {
+  require position < card.knots.size and before.would_gain(card.knots[position])
+
+  spec kept = card.knots[position]
+  claim if before.with_knots(card.knots) returns after {
+    after.standing(kept) == :held
+      and if Album(after.settings()) returns reopened { reopened.standing(kept) == :held }
+  }
 }

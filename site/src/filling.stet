@@ -39,6 +39,9 @@ pub fn keep(knot: Knot) -> Bool {
 
 // Fills whichever of these knots' places are empty, and says how many that was.
 pub fn keep_new(knots: [Knot]) {
+  // It saves nothing but the album, so it never changes the card.
+  claim never uses Storage.set except [save]
+
   before = newest()
   after = before.with_knots(knots)
   added = after.knots.size - before.knots.size
