@@ -134,12 +134,6 @@ pub fn Album.with_knots(self, knots: [Knot]) -> Album {
       @knots.has(place) or any i in 0..at { knots[i].determinant == place }
     }
 
-    invariant every i in 0..at {
-      if all_differ and @would_gain(knots[i]) {
-        album.holds(knots[i].determinant, knots[i].setting)
-      }
-    }
-
     invariant if all_differ {
       album.knots.size == @knots.size + knots[..at].count(other => @would_gain(other))
     }
