@@ -135,11 +135,23 @@ only if the album lacks its determinant.** If its place holds another setting, e
 more than equal determinants can show. So it's marked "Same number as yours", with a line on what that
 means, and it's neither counted as one that you have nor kept. Strings that were left off the card
 aren't listed, counted or kept.
+- *Proved:* a knot counts as held just when the album has its setting, and as missing just when no
+  album knot has its determinant.
+- *Only tested:* the words for each mark, the count, the list's order and its pictures, and that the
+  card's picture doesn't change with the marks.
 
 **A knot that you've just kept from a card is marked "You have this knot", also after a reload.**
+- *Proved:* keeping a card's knots adds each missing one that has a place, with the sender's setting,
+  and the album grows by just that many. Each is then held, also once the album's settings are opened again.
+- *Only tested:* the browser's storage, the button and its message.
+- *Where that stops:* if the browser refuses the save, the page says that in place of "Added…". The
+  knots are marked, but a reload loses them unless a later save has worked.
 
 **A friend's card changes your album only when you press "Keep the new ones", and never changes your
-own card.** That keep goes to the newest saved album, and counts just what it added.
+own card.**
+- *Checked by the compiler:* that button's code saves only by the function that saves the album, and
+  never replaces a knot.
+- *Only tested:* that opening a link saves nothing, and that a keep goes to the newest saved album.
 
 The proofs are about calls that return, and say nothing of what the page writes or draws. That's only
 tested, by reading back its text, some of its pixels, and the words and numbers that it paints on the
@@ -163,6 +175,10 @@ compared with the card on the page at sample points.
 - In a tab that has missed a save, a button does no more than its label said. "Keep it in the album"
   never replaces, and Hang never takes down. Swap just hangs its knot, if the old one has gone and
   there's room.
+- If another tab has filled all the new knots' places first, "Keep the new ones" says "Added 0 knots to
+  your album." and saves nothing.
+- A friend's card doesn't show the album's "couldn't be read" notice. Keeping from it ends that notice,
+  and puts the text aside, as any keep does.
 - A place always has the same hint, and pressing it gives the depth dial the focus.
 - A string that nearly touches itself still has its exact determinant shown. One that touches has none.
 - A diagram leaves out a crossing's number where there's no room for it, and has no numbers above 60
@@ -181,10 +197,11 @@ slow/count_places.stet after a change to the gap or to how random settings are d
 | Shapes to draw | space, sides, strand, scene, flat, design, layout |
 | Painting on a canvas | paint/, whose words go through the port `Lettering` so that tests can read them |
 | State | workshop, keeping (the card), filling (the album) |
-| Views | app, stage, dials, readout, working, shelf, collector, card, designer, sharing, gallery, keeper, searcher |
+| Views | app, stage, dials, readout, working, shelf, collector, card, designer, sharing, checklist, gallery, keeper, searcher |
 
 It uses Stet's look, icons, toasts, extra/sortable, extra/data_table and extra/gestures. It leaves
 extra/zoomable, since a drag turns the ornament and doesn't pan it; widgets/tabs, since the four views
 are one canvas; and extra/undo, since going back to a whole earlier collection would drop all the knots
-hung since. The album isn't an extra/data_table, since it's a grid of pictures in a fixed order. The
-dials are drawn by hand, because a phase wraps round and no slider does.
+hung since. Neither the album nor the list of a friend's knots is an extra/data_table, since each is a
+grid of pictures in a fixed order. The dials are drawn by hand, because a phase wraps round and no slider
+does.
