@@ -32,6 +32,20 @@ It's written in Stet, whose pages are experimental. It has been tried only in Ch
 
 ## The rules
 
+The proofs say that the page's calculations are right if they finish. All the rules below share these
+limits.
+
+- **What the page shows, and what each button does, is only tested.** The tests read back its text,
+  some of its pixels, and the words and numbers that it paints, and compare the saved picture with the
+  card on the page.
+- **Saving is only tested.** Each change has to go to the newest saved card or album, even in a
+  tab that has missed another's save. Of two saves a few milliseconds apart, one may be lost.
+- **A save that the browser refuses can lose knots.** The page says so, and tries again when a knot is
+  next hung, kept or taken down. Until that works, a reload loses what wasn't saved. If another tab
+  saves in between, this tab can erase that tab's new album knots, or stop saving its own card. Those
+  two are bugs, which REVIEWS.md describes.
+- **A gap is the one that the page measures,** which may be up to 1.5 mm less than the true one.
+
 **The determinant is computed exactly from the crossing list.**
 - *Proved:* the crossing list is whole. It has every pair of instants at which the point has the same
   width and height, each just once, and nothing else. The strand that's called the top is strictly in
@@ -52,12 +66,12 @@ as proof of sameness.**
 - *Proved:* each knot's determinant comes from its own setting's whole crossing list. A comparison
   says "different" just when the determinants differ, and otherwise "undecided". It has no way to say
   "the same".
-- *Proved:* as the dials move, every change of determinant becomes news, and a move between equal
-  ones makes no news of a change. News lasts through the drag or held key that made it, and the
-  next move to a knot after that replaces it. A string that touches itself is passed over. Telling
-  where a drag or a key press begins is only tested.
-- *Proved:* no two knots in a collection have the same determinant. A surprise has none of theirs,
-  nor that of the knot that it's compared with, nor 1. That a surprise is ever found is only tested.
+- *Proved:* as the dials move, every change of determinant is announced, and a move between equal
+  ones is never announced as a change. An announcement lasts through the drag or held key that made it,
+  and the next move to a knot after that replaces it. A string that touches itself is passed over.
+  Telling where a drag or a key press begins is only tested.
+- *Proved:* no two knots on a card have the same determinant. A knot from "Surprise me" has none of
+  theirs, nor that of the last knot on the dials, nor 1. That one is ever found is only tested.
 
 **Settings where the string nearly touches itself are left out of the collection.**
 - *Proved:* every collected knot has a measured gap of at least 20 mm. Any knot that has such a gap
@@ -71,9 +85,8 @@ as proof of sameness.**
   touches or nearly does, an earlier knot has its determinant, or the card is full. So a collection's
   own settings give back all of it, in its order. A link reads back as the settings, words and style
   that it was written from.
-- *Only tested:* the browser's storage and address, and the edits that hanging, taking down,
-  reordering and Undo make to the saved settings. Each edit is made to the newest saved card, even in
-  a tab that has missed another's save. Of two saves a few milliseconds apart, one may be lost.
+- *Only tested:* reading the link from the browser's address, and the edits that hanging, taking down
+  and reordering make to the saved card.
 
 **A saved knot that keeps the rules is never lost because another can't be read.** Each saved setting
 that's out of range or in the wrong shape is left off alone, and the page says "1 saved knot couldn't
@@ -115,15 +128,14 @@ its place.**
   saved. Opening the page saves nothing.
 
 **Nothing that you do empties a place. Only "Keep this one instead" and its Undo change a filled one.**
-- *Proved:* no operation on an album empties a place. Only replacing changes a filled one, and then
-  just that one. Nothing but that button's action, with its Undo, ever replaces. An album's own
-  settings open as that very album.
-- *Only tested:* the browser's storage. The card's knots are saved in the album when one is hung, and
-  before any is taken down. Each change goes to the newest saved album, even in a tab that has missed
-  another's save. Undo puts the old setting back whatever is there, and a search counts just what it
-  added.
-- *Where that stops:* as with the card, of two saves a few milliseconds apart one may be lost. If the
-  browser refuses a save, the page says so, and tries again when a knot is next hung, kept or taken down.
+- *Proved:* adding knots to an album never empties or changes a filled place, and replacing a knot
+  changes just its own place. An album's own settings open as that very album.
+- *Checked by the compiler:* only the code behind "Keep this one instead" and its Undo replaces a knot.
+  That no other button runs that code is only tested.
+- *Where that stops:* no proof covers saving the album, so a refused save or another tab's can still
+  empty a place, as the limits above say.
+- *Only tested:* the card's knots are saved in the album when one is hung, and before any is taken down.
+  Undo puts the old setting back whatever is there, and a search counts just what it added.
 
 **Hang puts the album's knot at the card's end, and Swap puts it in the position of the card's knot
 with that determinant.** For the old knot, a swap is a take-down, with the usual Undo.
@@ -135,28 +147,23 @@ only if the album lacks its determinant.** If its place holds another setting, e
 more than equal determinants can show. So it's marked "Same number as yours", with a line on what that
 means, and it's neither counted as one that you have nor kept. Strings that were left off the card
 aren't listed, counted or kept.
-- *Proved:* a knot counts as held just when the album has its setting, and as missing just when no
-  album knot has its determinant.
+- *Proved:* a knot counts as one that you have just when the album has its setting, and as new just
+  when no album knot has its determinant.
 - *Only tested:* the words for each mark, the count, the list's order and its pictures, and that the
   card's picture doesn't change with the marks.
 
 **A knot that you've just kept from a card is marked "You have this knot", also after a reload.**
-- *Proved:* keeping a card's knots adds each missing one that has a place, with the sender's setting,
-  and the album grows by just that many. Each is then held, also once the album's settings are opened again.
-- *Only tested:* the browser's storage, the button and its message.
-- *Where that stops:* if the browser refuses the save, the page says that in place of "Added…". The
-  knots are marked, but a reload loses them unless a later save has worked.
+- *Proved:* keeping a card's knots adds each new one that has a place, with the sender's setting, and
+  the album grows by just that many. Each then counts as one that you have, also once the album's
+  settings are opened again. That a reload finds those settings is only tested.
+- *Where that stops:* if the browser refuses the save, the page says that in place of "Added…", but
+  still marks the knots as yours.
 
 **A friend's card changes your album only when you press "Keep the new ones", and never changes your
 own card.**
-- *Checked by the compiler:* that button's code saves only by the function that saves the album, and
-  never replaces a knot.
-- *Only tested:* that opening a link saves nothing, and that a keep goes to the newest saved album.
-
-The proofs are about calls that return, and say nothing of what the page writes or draws. That's only
-tested, by reading back its text, some of its pixels, and the words and numbers that it paints on the
-card and the diagrams. The saved picture's file is decoded, and its paper, strings and greeting are
-compared with the card on the page at sample points.
+- *Checked by the compiler:* the code that keeps the new knots saves only by the function that saves
+  the album.
+- *Only tested:* that the button does nothing more than that, and that opening a link saves nothing.
 
 ## Decisions
 
