@@ -79,3 +79,81 @@ reload the card has just 9. Without tab B's save, all three are saved.
 - Links that are empty, cut short, out of range, too long, or have a knot twice or tracking parameters.
   Back and reload after a keep, and a full card at 320 pixels.
 - Greetings with emoji, quotes, Arabic, Thai and stacked accents, too long, or typed by an input method.
+
+## 2027-01-09, a second review, of 45b046a
+
+The code is the same as above, and so are the knots' settings. I tried the released page in Chromium,
+looking at what that review didn't: the canvases, fingers and keys, and leaving the page midway. The
+phone was Chromium's emulation of one, at 375 by 667.
+
+### Bugs
+
+None of them loses a knot or gives a wrong determinant.
+
+**1. After the browser's graphics restart, the pictures stay blank, and the card is saved blank.**
+
+1. With 7, 9 and 25 on the card, press "Front".
+2. Restart the browser's graphics process, as a driver reset does. I ran Chromium with accelerated
+   canvases (on SwiftShader), and sent the DevTools command `Browser.crashGpuProcess`. The browser
+   gave every canvas back, empty, and the page went on running.
+3. Press "Save as a picture". Then type a signature, and press it again.
+
+*Right:* the pictures come back, and the saved one is the card. Failing that, the page says that it
+couldn't save it. No owner would want an empty file to pass for the card.
+
+*Seen:* ten seconds on, the card, the diagram and every knot's picture in the list and the album are
+still blank, as are a friend's card and its list in another tab. The first file is a wholly transparent
+PNG of 1500 by 2100, and nothing warns of it. After the signature, the card has its words and border,
+but no tree or knots. Choosing other paper brings the card back but not the small pictures. A reload
+mends it all.
+
+**2. On a phone, scrolling the page throws away the diagram that you chose, and its crossing list.**
+
+1. With 65 on the dials, open "How is the determinant worked out?" and press "Top". There are 32
+   crossings, and the table has 32 rows.
+2. Scroll down toward the table, with a finger that starts on the picture and moves straight up.
+
+*Right:* the page scrolls, and Top is still chosen. A drag is meant to turn the ornament, but this is a
+scroll, which stage.css allows there "since the picture fills most of a phone's screen".
+
+*Seen:* the page scrolls, but the view goes back to "Lights". "Crossings" says 17, and the table has
+the Front's 17 rows, with nothing to say that they aren't the Top's. It happened on every swipe, from 2
+to 20 pixels a move. The Front diagram goes too, and with it the numbers that the table refers to.
+
+**3. A tall accent in the greeting leaves stray marks on the card.** This one is slight, and depends on
+the fonts that are installed.
+
+1. Type the signature "Ann", and then the greeting "GIÁNG SINH ẤM ÁP", a letter at a time.
+2. Change the greeting to "Hi", and press "Save as a picture".
+
+*Right:* the card has just the words that are in the fields, as it does after a change of paper and back.
+
+*Seen:* step 1 leaves four thin gold dashes above the greeting, beside the accent of Ấ. After step 2
+there are five, over bare paper, and the saved picture differs from the clean card's. "ẨM ÁP Ẵ Ễ"
+leaves marks up to five pixels tall.
+
+### For the owner to decide
+
+- **Collect and Search go on behind a friend's card, with no Stop button.** In a new browser, open a
+  link to 65, 9, 1,849, 7 and 25, press "Make your own", start Collect, and go Back. With the friend's
+  card on show, my card grew from 2 knots to 15, and three of the friend's went from "New to you" to
+  "Same number as yours", so they could no longer be kept. Search took the album from 3 to 24 in the same
+  way. You did start them, but it looks as if the friend's card did it. Should leaving stop them?
+- **Words and style that can't be read are dropped without a notice.** With the saved "design" cut short,
+  the card said "Happy Holidays" again. The knots and the album each get a notice for that.
+- **Undo offers can cover a phone's screen.** Eight quick take-downs hid two thirds of it, with some of
+  the knots that were left.
+
+### Tried, and found right
+
+- All 512 choices of frequencies at the first phases: whether the string touches itself, and the number
+  of crossings. The slowest took 0.16 s.
+- The crossing table sorted, scrolled to its 110th row, and then cut to 7 rows. Six diagrams by eye.
+- All three arrangements with 1 to 15 knots, by eye. The page from 320 to 1,920 pixels wide, and the
+  dials and album in high contrast.
+- Completing the album by Collect and 28 hints. A finger can reach both phases that give a clear 14,641.
+- Double clicks on take-down, Undo, Hang, Hint and an album picture. Hanging, taking down, Undo and
+  reordering by keyboard, and dragging a knot while Collect runs.
+- Going Back to a page that the browser had cached, after another tab changed its card and paper.
+- A browser that blocks storage altogether: the page says so, and Collect, Undo and copying a link work.
+- A full card and album with the processor slowed fourfold: under 4 s to open, and about 1 s an edit.
