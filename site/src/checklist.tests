@@ -2,10 +2,10 @@ import test_tabs { BrowserTab, css, wait }
 import ./design { Design }
 import ./link { Sent }
 import ./samples {
-  near_miss, other_65, rarest, setting_of, square_knot, starting_65, stevedore, three_twist,
+  knot_1849, knot_25, near_miss, other_65, rarest, setting_of, square_knot, starting_65, stevedore, three_twist,
 }
 import ./tabs {
-  card_picture, has_album, has_card, messages, notices, on_dials, open_still, open_with,
+  card_picture, has_album, has_card, link_to, messages, notices, on_dials, open_still, open_with,
   open_with_album, progress, save_album_elsewhere, save_elsewhere, thumbnail_shows,
 }
 import ./waves { Setting }
@@ -14,15 +14,8 @@ with test_tabs
 
 const keep_new = "Keep the new ones"
 
-fn knot_25() -> Setting { setting_of((3, 4, 7), (0, 30, 110)) }
-fn knot_1849() -> Setting { setting_of((5, 7, 9), (10, 30, 0)) }
-
 fn five_knots() -> List<Setting> {
   [starting_65(), stevedore(), knot_1849(), three_twist(), knot_25()]
-}
-
-fn link_to(settings: List<Setting>) -> Text {
-  "/?card={link.write(Sent { settings, design: Design {} })}"
 }
 
 fn entries(tab: BrowserTab) -> List<Text> {

@@ -50,6 +50,10 @@ pub fn near_miss() -> Setting { setting_of((5, 6, 7), (13, 50, 0)) }
 pub fn starting_65() -> Setting { setting_of((3, 4, 7), (0, 30, 75)) }
 pub fn other_65() -> Setting { setting_of((3, 4, 7), (6, 40, 0)) }
 
+pub fn knot_25() -> Setting { setting_of((3, 4, 7), (0, 30, 110)) }
+pub fn knot_1849() -> Setting { setting_of((5, 7, 9), (10, 30, 0)) }
+pub fn knot_14641() -> Setting { setting_of((5, 7, 9), (0, 5, 138)) }
+
 // A full card, of the fifteen rarest determinants.
 pub fn rarest() -> List<Setting> {
   [

@@ -1,16 +1,22 @@
 // Steps that the page's tests share.
 import json
 import test_tabs { BrowserTab, TestColor, css, open_blank_tab }
+import ./design { Design }
+import ./link { Sent }
 import ./samples { setting_of, tied }
 import ./strand
 import ./waves { Axis, Frequency, Phase, Setting, Wave }
 
 // With reduced motion the stage is painted only when it changes, which keeps the tests quick.
-pub fn open_still(address: Str = "/") -> BrowserTab {
-  tab = open_blank_tab()
+pub fn open_still(address: Str = "/", browser: Str = "tab") -> BrowserTab {
+  tab = open_blank_tab(browser: browser)
   tab.set_reduced_motion(true)
   tab.visit(address)
   tab
+}
+
+pub fn link_to(settings: List<Setting>) -> Text {
+  "/?card={link.write(Sent { settings, design: Design {} })}"
 }
 
 // Moves the pointer to a dial's ring, at this many degrees clockwise from the top.
