@@ -1,11 +1,20 @@
 // Saves that the browser refuses, with another tab saving in between.
+import random { Rng }
 import test_tabs { BrowserTab, css }
-import ./samples { knot_14641, knot_1849, knot_25, other_65, starting_65, stevedore, three_twist }
-import ./tabs { dial, has_album, has_card, link_to, open_still, open_with_album }
+import ./samples {
+  knot_14641, knot_1849, knot_25, other_65, square_knot, starting_65, stevedore, three_twist, tied,
+  whole_album,
+}
+import ./tabs {
+  dial, has_album, has_card, in_order, link_to, numbers, open_still, open_with_album,
+  save_album_elsewhere, saved_album,
+}
+import ./waves { Setting }
 
 with test_tabs
 
 const keep_it = "Keep it in the album"
+const keep_instead = "Keep this one instead"
 const keep_new = "Keep the new ones"
 
 fn says_unsaved(tab: BrowserTab) -> Bool { tab.screen().contains("couldn't be saved") }
@@ -68,4 +77,70 @@ test "a place that both tabs have filled keeps the saved setting" {
   expect not says_unsaved(tab)
   tab.reload()
   expect has_card(tab, []) and has_album(tab, [stevedore(), knot_25(), other_65()])
+}
+
+// A plain model of what's saved, and of what the tab has once it has caught up.
+data Kept { album: List<Setting> = [] }
+data Model { saved: Kept = Kept {}, own: Kept = Kept {} }
+
+// The first settings, and then each of the others whose determinant is new.
+fn joined(first: [Setting], others: [Setting]) -> List<Setting> {
+  first + others.filter(it => first.all(held => tied(held).determinant != tied(it).determinant))
+}
+
+// Several of these share a place, so that the tabs disagree.
+fn any_setting(edit rng: Rng) -> Setting {
+  choices = whole_album()[1..8]
+    + [three_twist(), stevedore(), square_knot(), knot_25(), starting_65(), other_65()]
+  rng.choice(choices) else never
+}
+
+fn save_in_other_tab(tab: BrowserTab, edit model: Model, edit rng: Rng) {
+  is_heard = rng.below(2) == 0
+  album = joined(model.saved.album, [any_setting(edit rng)])
+  if album != model.saved.album {
+    save_album_elsewhere(tab, album, is_heard: is_heard)
+    model.own.album = joined(album, model.own.album)
+    model.saved.album = album
+  }
+}
+
+// Returns false if the page offered no button for the change that was drawn.
+fn change_in_this_tab(tab: BrowserTab, edit own: Kept, edit rng: Rng) -> Bool {
+  setting = any_setting(edit rng)
+  dial(tab, setting)
+  if tab.is_visible(keep_instead) {
+    tab.click(keep_instead)
+    own.album = joined([setting], own.album)
+  } else {
+    if tab.is_disabled(keep_it) { return false }
+    tab.click(keep_it)
+    own.album = joined(own.album, [setting])
+  }
+
+  true
+}
+
+test "however refusals and another tab's saves fall, a change with room saves both tabs' work" {
+  set_time_limit(120s)
+  var rng = random.new(each(0..6)), model = Model {}
+  tab = open_with_album([], [])
+  for _ in 0..24 {
+    if rng.below(5) < 2 {
+      save_in_other_tab(tab, edit model, edit rng)
+      continue
+    }
+
+    is_full = rng.below(2) == 0
+    tab.set_storage_full(is_full)
+    is_changed = change_in_this_tab(tab, edit model.own, edit rng)
+    tab.set_storage_full(false)
+    if not is_changed { continue }
+
+    if not is_full { model.saved = model.own }
+    expect saved_album(tab) == in_order(model.saved.album)
+    expect tab.texts(css(".filled .number")) == numbers(in_order(model.own.album))
+    if in_order(model.own.album) != in_order(model.saved.album) { expect says_unsaved(tab) }
+    if not is_full { expect not says_unsaved(tab) }
+  }
 }
