@@ -42,8 +42,7 @@ limits.
   tab that has missed another's save. Of two saves a few milliseconds apart, one may be lost.
 - **A save that the browser refuses can lose knots.** The page says so, and tries again when a knot is
   next hung, kept or taken down. Until that works, a reload loses what wasn't saved. If another tab
-  saves in between, this tab can erase that tab's new album knots, or stop saving its own card. Those
-  two are bugs, which REVIEWS.md describes.
+  saves its card in between, this tab stops saving its own, which is a bug.
 - **A gap is the one that the page measures,** which may be up to 1.5 mm less than the true one.
 
 **The determinant is computed exactly from the crossing list.**
@@ -136,6 +135,10 @@ its place.**
   empty a place, as the limits above say.
 - *Only tested:* the card's knots are saved in the album when one is hung, and before any is taken down.
   Undo puts the old setting back whatever is there, and a search counts just what it added.
+
+**A refused save never makes a tab erase what another has saved.** If another tab has saved the album
+since, every place that it filled keeps the saved setting, and this tab's unsaved knots go in the
+places that are still empty.
 
 **Hang puts the album's knot at the card's end, and Swap puts it in the position of the card's knot
 with that determinant.** For the old knot, a swap is a take-down, with the usual Undo.

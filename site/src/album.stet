@@ -144,6 +144,15 @@ pub fn Album.with_knots(self, knots: [Knot]) -> Album {
   album
 }
 
+// The saved album, with the knots of one that couldn't be saved in the places that are still empty.
+pub fn Album.with_unsaved(self, unsaved: Album) -> Album {
+  claim keeps(self, result)
+  claim every place, it in unsaved.knots { @knots.has(place) or result.holds(place, it.setting) }
+  claim every place, _ in result.knots { @knots.has(place) or unsaved.knots.has(place) }
+
+  @with_knots(unsaved.knots.values())
+}
+
 pub spec fn Album.would_gain(self, candidate: Knot) -> Bool {
   belongs(candidate) and not @knots.has(candidate.determinant)
 }

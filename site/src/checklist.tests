@@ -2,7 +2,8 @@ import test_tabs { BrowserTab, css, wait }
 import ./design { Design }
 import ./link { Sent }
 import ./samples {
-  knot_1849, knot_25, near_miss, other_65, rarest, setting_of, square_knot, starting_65, stevedore, three_twist,
+  knot_1849, knot_25, near_miss, other_65, rarest, setting_of, square_knot, starting_65, stevedore,
+  three_twist,
 }
 import ./tabs {
   card_picture, has_album, has_card, link_to, messages, notices, on_dials, open_still, open_with,

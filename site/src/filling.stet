@@ -6,9 +6,16 @@ import ./keeping
 import ./knot { Knot }
 import ./places
 import ./saved { Saved, read }
+import ./saving
 
 live saved = storage.slot("album", Saved {}, from_text: read)
-live stored = Album(@saved.value.settings)
+live own = Album(@saved.value.settings)
+
+live stored = if saving.newer(:album, read) is some(it) {
+  Album(it.settings).with_unsaved(@own)
+} else {
+  @own
+}
 
 // A card may be older than the album, and opening the page saves nothing. So the card's knots are
 // laid over what's stored, until the next save takes them in.
@@ -29,11 +36,16 @@ pub fn take_in_card() {
   if album.knots.size > @stored.knots.size or @saved.has_failed { save(album) }
 }
 
+pub fn retry() {
+  if @saved.has_failed { save(newest()) }
+}
+
 // Returns whether the knot filled an empty place.
 pub fn keep(knot: Knot) -> Bool {
   var album = newest()
   is_new = album.fill(knot)
   if is_new { save(album) }
+  saving.retry()
   is_new
 }
 
@@ -45,7 +57,7 @@ pub fn keep_new(knots: [Knot]) {
   before = newest()
   after = before.with_knots(knots)
   added = after.knots.size - before.knots.size
-  if added > 0 { save(after) }
+  if added > 0 or @saved.has_failed { save(after) }
 
   // If the browser refused the save, the page says that instead.
   if @saved.has_failed { return }
@@ -65,6 +77,7 @@ fn put_in_place(knot: Knot) -> Knot? {
   var album = newest()
   displaced = album.replace(knot)
   if album != @filled { save(album) }
+  saving.retry()
   displaced
 }
 
@@ -72,7 +85,11 @@ fn put_in_place(knot: Knot) -> Knot? {
 fn newest() -> Album {
   keeping.catch_up()
   @saved.read_again()
+  saving.catch_up()
   @filled
 }
 
-fn save(album: Album) { @saved.set(Saved { settings: album.settings() }) }
+fn save(album: Album) {
+  @saved.set(Saved { settings: album.settings() })
+  saving.note(:album, @saved.has_failed)
+}

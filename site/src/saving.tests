@@ -125,6 +125,7 @@ test "however refusals and another tab's saves fall, a change with room saves bo
   set_time_limit(120s)
   var rng = random.new(each(0..6)), model = Model {}
   tab = open_with_album([], [])
+  tab.set_frame_rate(1)
   for _ in 0..24 {
     if rng.below(5) < 2 {
       save_in_other_tab(tab, edit model, edit rng)
