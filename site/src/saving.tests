@@ -13,6 +13,7 @@ import ./waves { Setting }
 
 with test_tabs
 
+const hang_it = "Hang it on the card"
 const keep_it = "Keep it in the album"
 const keep_instead = "Keep this one instead"
 const keep_new = "Keep the new ones"
@@ -77,6 +78,61 @@ test "a place that both tabs have filled keeps the saved setting" {
   expect not says_unsaved(tab)
   tab.reload()
   expect has_card(tab, []) and has_album(tab, [stevedore(), knot_25(), other_65()])
+}
+
+test "after a refused hang, the next go to the card that another tab has saved, if one has" {
+  set_time_limit(120s)
+  tab = open_with_album([], [three_twist(), stevedore(), knot_25(), starting_65()])
+  tab.set_storage_full(true)
+  tab.click("Hang 7")
+  expect says_unsaved(tab)
+
+  tab.set_storage_full(false)
+  var first = three_twist()
+  if each(some(true), some(false), none) is some(is_heard) {
+    in_other_tab(tab, is_heard, other => other.click("Hang 9"))
+    first = stevedore()
+  }
+
+  tab.click("Hang 25")
+  expect has_card(tab, [first, knot_25()]) and not says_unsaved(tab)
+  tab.click("Hang 65")
+  tab.reload()
+  expect has_card(tab, [first, knot_25(), starting_65()])
+}
+
+test "a knot that's dropped for another tab's card stays in the album" {
+  set_time_limit(120s)
+  tab = open_still()
+  tab.set_storage_full(true)
+  tab.click(hang_it)
+  tab.set_storage_full(false)
+  in_other_tab(tab, each(true, false), other => {
+    dial(other, stevedore())
+    other.click(hang_it)
+  })
+
+  dial(tab, three_twist())
+  tab.click(hang_it)
+  expect not says_unsaved(tab)
+  tab.reload()
+  expect has_card(tab, [stevedore(), three_twist()])
+  expect has_album(tab, [three_twist(), stevedore(), starting_65()])
+}
+
+test "after refused words, the next change goes to the words and style that another tab has saved" {
+  set_time_limit(120s)
+  tab = open_still()
+  tab.set_storage_full(true)
+  tab.type("Signature", "Ann")
+  tab.set_storage_full(false)
+  in_other_tab(tab, each(true, false), other => other.click("Berry"))
+
+  tab.click("Wreath")
+  expect not says_unsaved(tab)
+  tab.reload()
+  expect tab.texts(css(".choices [aria-pressed=true]")) == ["Wreath", "Berry", "Festive"]
+  expect tab.value("Signature") == ""
 }
 
 // A plain model of what's saved, and of what the tab has once it has caught up.
