@@ -1,13 +1,15 @@
 // Saves that the browser refuses, with another tab saving in between.
+import json
 import random { Rng }
 import test_tabs { BrowserTab, css }
+import ./design { Design, Line, Paper }
 import ./samples {
   knot_14641, knot_1849, knot_25, other_65, square_knot, starting_65, stevedore, three_twist, tied,
   whole_album,
 }
 import ./tabs {
-  dial, has_album, has_card, in_order, link_to, numbers, open_still, open_with_album,
-  save_album_elsewhere, saved_album,
+  collected, on_dials, save_elsewhere, saved_settings, dial, has_album, has_card, in_order, link_to,
+  numbers, open_still, open_with_album, save_album_elsewhere, saved_album,
 }
 import ./waves { Setting }
 
@@ -136,12 +138,17 @@ test "after refused words, the next change goes to the words and style that anot
 }
 
 // A plain model of what's saved, and of what the tab has once it has caught up.
-data Kept { album: List<Setting> = [] }
+data Kept { card: List<Setting> = [], album: List<Setting> = [], design: Design = Design {} }
 data Model { saved: Kept = Kept {}, own: Kept = Kept {} }
 
 // The first settings, and then each of the others whose determinant is new.
 fn joined(first: [Setting], others: [Setting]) -> List<Setting> {
   first + others.filter(it => first.all(held => tied(held).determinant != tied(it).determinant))
+}
+
+fn Kept.hang(edit self, setting: Setting) {
+  @card = joined(@card, [setting])
+  @album = joined(@album, @card)
 }
 
 // Several of these share a place, so that the tabs disagree.
@@ -152,29 +159,73 @@ fn any_setting(edit rng: Rng) -> Setting {
 }
 
 fn save_in_other_tab(tab: BrowserTab, edit model: Model, edit rng: Rng) {
-  is_heard = rng.below(2) == 0
-  album = joined(model.saved.album, [any_setting(edit rng)])
-  if album != model.saved.album {
-    save_album_elsewhere(tab, album, is_heard: is_heard)
-    model.own.album = joined(album, model.own.album)
-    model.saved.album = album
+  var next = model.saved
+  match rng.below(3) {
+    0 => next.hang(any_setting(edit rng))
+    1 => next.album = joined(next.album, [any_setting(edit rng)])
+    else => next.design.greeting = Line("{next.design.greeting}!")
   }
+
+  is_heard = rng.below(2) == 0
+  if next.card != model.saved.card {
+    save_elsewhere(tab, next.card, is_heard: is_heard)
+    model.own.card = next.card
+  }
+
+  if next.album != model.saved.album {
+    save_album_elsewhere(tab, next.album, is_heard: is_heard)
+    model.own.album = joined(next.album, model.own.album)
+  }
+
+  if next.design != model.saved.design {
+    tab.store(:local, "design", json.encode(next.design), is_heard: is_heard)
+    model.own.design = next.design
+  }
+
+  model.saved = next
 }
 
 // Returns false if the page offered no button for the change that was drawn.
 fn change_in_this_tab(tab: BrowserTab, edit own: Kept, edit rng: Rng) -> Bool {
-  setting = any_setting(edit rng)
-  dial(tab, setting)
-  if tab.is_visible(keep_instead) {
-    tab.click(keep_instead)
-    own.album = joined([setting], own.album)
-  } else {
-    if tab.is_disabled(keep_it) { return false }
-    tab.click(keep_it)
-    own.album = joined(own.album, [setting])
+  kind = rng.below(4)
+  if kind == 0 {
+    own.design.paper = rng.choice(Paper.all) else never
+    tab.click(own.design.paper.label)
+    expect tab.value("Greeting") == own.design.greeting
+    return true
   }
 
+  if kind == 1 and rng.choice(collected(tab)) is some(number) {
+    tab.click("Put knot {number} on the dials")
+    taken = on_dials(tab)
+    tab.click("Take down knot {number}")
+    own.card.retain(it => it != taken)
+  } else {
+    setting = any_setting(edit rng)
+    dial(tab, setting)
+    if kind == 2 and tab.is_enabled(hang_it) {
+      tab.click(hang_it)
+      own.hang(setting)
+    } else if tab.is_visible(keep_instead) {
+      tab.click(keep_instead)
+      own.album = joined([setting], own.album)
+    } else {
+      if tab.is_disabled(keep_it) { return false }
+      tab.click(keep_it)
+      own.album = joined(own.album, [setting])
+    }
+  }
+
+  expect collected(tab) == numbers(own.card)
+  expect tab.texts(css(".filled .number")) == numbers(in_order(own.album))
   true
+}
+
+fn Kept.sorted(self) -> Kept { Kept { ..self, album: in_order(@album) } }
+
+fn in_storage(tab: BrowserTab) -> Kept {
+  design = json.decode<Design>(tab.stored(:local, "design") else `{}`)
+  Kept { card: saved_settings(tab), album: saved_album(tab), design }
 }
 
 test "however refusals and another tab's saves fall, a change with room saves both tabs' work" {
@@ -195,9 +246,8 @@ test "however refusals and another tab's saves fall, a change with room saves bo
     if not is_changed { continue }
 
     if not is_full { model.saved = model.own }
-    expect saved_album(tab) == in_order(model.saved.album)
-    expect tab.texts(css(".filled .number")) == numbers(in_order(model.own.album))
-    if in_order(model.own.album) != in_order(model.saved.album) { expect says_unsaved(tab) }
+    expect in_storage(tab) == model.saved.sorted()
+    if model.own.sorted() != model.saved.sorted() { expect says_unsaved(tab) }
     if not is_full { expect not says_unsaved(tab) }
   }
 }
