@@ -40,9 +40,9 @@ limits.
   card on the page.
 - **Saving is only tested.** Each change has to go to the newest saved card or album, even in a
   tab that has missed another's save. Of two saves a few milliseconds apart, one may be lost.
-- **A save that the browser refuses can lose knots.** The page says so, and tries again when a knot is
-  next hung, kept or taken down. Until that works, a reload loses what wasn't saved. If another tab
-  saves its card in between, this tab stops saving its own, which is a bug.
+- **A save that the browser refuses can lose knots.** The page says so until all is saved, and tries
+  again only with a later change. Until that works, a reload loses what wasn't saved, and a take-down
+  with the storage full may lose its knot from the album too.
 - **A gap is the one that the page measures,** which may be up to 1.5 mm less than the true one.
 
 **The determinant is computed exactly from the crossing list.**
@@ -131,14 +131,22 @@ its place.**
   changes just its own place. An album's own settings open as that very album.
 - *Checked by the compiler:* only the code behind "Keep this one instead" and its Undo replaces a knot.
   That no other button runs that code is only tested.
-- *Where that stops:* no proof covers saving the album, so a refused save or another tab's can still
-  empty a place, as the limits above say.
+- *Where that stops:* no proof covers saving the album, so a reload after a refused save, or two saves
+  at one instant, can still empty a place, as the limits above say.
 - *Only tested:* the card's knots are saved in the album when one is hung, and before any is taken down.
   Undo puts the old setting back whatever is there, and a search counts just what it added.
 
-**A refused save never makes a tab erase what another has saved.** If another tab has saved the album
-since, every place that it filled keeps the saved setting, and this tab's unsaved knots go in the
-places that are still empty.
+**A refused save never makes a tab erase what another has saved, or stop saving once there's room.**
+The next change saves all that was refused, except that "Keep the new ones" saves just the album. If
+another tab has saved the album since, every filled place keeps the saved setting, and this tab's
+unsaved knots go in the places that are still empty. If another tab has saved the card since, that card
+wins, and this tab's unsaved knots stay only in the album. Saved words and style win in the same way.
+- *Proved:* joining the two albums leaves every saved place as it was, gives each empty one its unsaved
+  knot, and fills no other.
+- *Only tested,* also against a plain model, with refusals and another tab's saves at random: noticing
+  the other tab's save, which card and words win, what's then saved, and the notice.
+- *Where that stops:* saves that this tab doesn't hear of, and that leave the very text that was there
+  before, look like no save at all.
 
 **Hang puts the album's knot at the card's end, and Swap puts it in the position of the card's knot
 with that determinant.** For the old knot, a swap is a take-down, with the usual Undo.
@@ -206,7 +214,7 @@ slow/count_places.stet after a change to the gap or to how random settings are d
 | The rules | waves, crossings (with its proof in proofs/), diagram, matrix (with its proof in laplace), clearance, knot, watch, collection, undo, hunt, link, saved, places, album |
 | Shapes to draw | space, sides, strand, scene, flat, design, layout |
 | Painting on a canvas | paint/, whose words go through the port `Lettering` so that tests can read them |
-| State | workshop, keeping (the card), filling (the album) |
+| State | workshop, keeping (the card), filling (the album), styling (the words and style), saving (refused saves) |
 | Views | app, stage, dials, readout, working, shelf, collector, card, designer, sharing, checklist, gallery, keeper, searcher |
 
 It uses Stet's look, icons, toasts, extra/sortable, extra/data_table and extra/gestures. It leaves

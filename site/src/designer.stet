@@ -1,36 +1,33 @@
 // The card that's being made, and the controls for its words and its style.
-import storage
 import ./card { Card, SaveButton }
 import ./collector { Collector }
-import ./design { Arrangement, Bulbs, Design, Line, Paper, longest_line }
+import ./design { Arrangement, Bulbs, Line, Paper, longest_line }
 import ./keeping
 import ./link { Sent }
 import ./sharing { ShareButton }
-
-live saved = storage.slot("design", Design {})
-live chosen = @saved.value
+import ./styling
 
 fn set_greeting(text: Str) {
   line = Line.of(text) else return
-  @saved.change(it => it.greeting = copy line)
+  styling.change(it => it.greeting = copy line)
 }
 
 fn set_signature(text: Str) {
   line = Line.of(text) else return
-  @saved.change(it => it.signature = copy line)
+  styling.change(it => it.signature = copy line)
 }
 
 pub view CardMaker() {
   <section class="card-maker" id="card" aria-label="Your card">
     <Collector/>
-    <Card knots={keeping.kept.knots} design={@chosen}/>
+    <Card knots={keeping.kept.knots} design={styling.chosen}/>
     <div class="stack">
       <h2>"Your card"</h2>
       <Words/>
       <Style/>
       <div class="row">
         <SaveButton/>
-        <ShareButton card={Sent { settings: keeping.kept.settings(), design: @chosen }}/>
+        <ShareButton card={Sent { settings: keeping.kept.settings(), design: styling.chosen }}/>
       </div>
     </div>
   </section>
@@ -40,14 +37,18 @@ view Words() {
   <div class="words">
     <label>
       "Greeting"
-      <input maxlength={longest_line} value="{@chosen.greeting}" on.input={set_greeting(value)}/>
+      <input
+        maxlength={longest_line}
+        value="{styling.chosen.greeting}"
+        on.input={set_greeting(value)}
+      />
     </label>
     <label>
       "Signature"
       <input
         maxlength={longest_line}
         placeholder="With love from…"
-        value="{@chosen.signature}"
+        value="{styling.chosen.signature}"
         on.input={set_signature(value)}
       />
     </label>
@@ -59,8 +60,8 @@ view Style() {
     <Choices label="Arrangement">
       for option in Arrangement.all {
         <button
-          aria-pressed={@chosen.arrangement == option}
-          on.click={@saved.change(it => it.arrangement = option)}
+          aria-pressed={styling.chosen.arrangement == option}
+          on.click={styling.change(it => it.arrangement = option)}
         >
           {option.label}
         </button>
@@ -69,8 +70,8 @@ view Style() {
     <Choices label="Paper">
       for option in Paper.all {
         <button
-          aria-pressed={@chosen.paper == option}
-          on.click={@saved.change(it => it.paper = option)}
+          aria-pressed={styling.chosen.paper == option}
+          on.click={styling.change(it => it.paper = option)}
         >
           {option.label}
         </button>
@@ -79,8 +80,8 @@ view Style() {
     <Choices label="Bulbs">
       for option in Bulbs.all {
         <button
-          aria-pressed={@chosen.bulbs == option}
-          on.click={@saved.change(it => it.bulbs = option)}
+          aria-pressed={styling.chosen.bulbs == option}
+          on.click={styling.change(it => it.bulbs = option)}
         >
           {option.label}
         </button>

@@ -2,9 +2,11 @@
 // taking other tabs' saves, so those are looked for here.
 import storage
 import ./filling
+import ./keeping
+import ./styling
 
 // Each is named for its slot's key.
-pub type Part = album
+pub type Part = knots | album | design
 
 // `seen` is the text that the browser last had. It's newer if it was saved after the refusal.
 data Refused { seen: Text?, is_newer: Bool = false }
@@ -38,5 +40,10 @@ pub fn newer<T: Owned>(part: Part, read: fn(Str) -> T?) -> T? {
   if it.is_newer { read(try it.seen) } else { none }
 }
 
-// Call this after a change, even one that had nothing of its own to save.
-pub fn retry() { filling.retry() }
+// Saves whatever has been refused. Call this after a change, even one that had nothing to save.
+pub fn retry() {
+  // A knot has to be in the saved album before it leaves the card.
+  filling.retry()
+  keeping.retry()
+  styling.retry()
+}

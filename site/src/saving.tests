@@ -137,6 +137,46 @@ test "after refused words, the next change goes to the words and style that anot
   expect tab.value("Signature") == ""
 }
 
+test "a tab that hears of another's card shows it at once, even one that was changed back" {
+  set_time_limit(120s)
+  tab = open_with_album([knot_25()], [three_twist(), knot_25()])
+  tab.set_storage_full(true)
+  tab.click("Hang 7")
+  tab.set_storage_full(false)
+  expect collected(tab) == ["25", "7"]
+  in_other_tab(tab, true, other => {
+    other.click("Take down knot 25")
+    other.click("Undo")
+  })
+
+  expect has_card(tab, [knot_25()])
+}
+
+test "making room by clearing the site's data drops nothing that's waiting to be saved" {
+  set_time_limit(120s)
+  tab = open_with_album([knot_25()], [three_twist(), knot_25()])
+  tab.set_storage_full(true)
+  tab.click("Hang 7")
+  tab.set_storage_full(false)
+  tab.store(:local, "knots", none)
+  tab.click(hang_it)
+  expect has_card(tab, [knot_25(), three_twist(), starting_65()]) and not says_unsaved(tab)
+}
+
+test "a friend's card saves the album's refused knots, but never the refused card" {
+  set_time_limit(120s)
+  tab = open_with_album([], [])
+  tab.visit(link_to([three_twist()]))
+  tab.click("Make your own")
+  tab.set_storage_full(true)
+  tab.click(hang_it)
+  tab.set_storage_full(false)
+  tab.back()
+  tab.click(keep_new)
+  expect saved_album(tab) == [three_twist(), starting_65()]
+  expect saved_settings(tab).is_empty() and says_unsaved(tab)
+}
+
 // A plain model of what's saved, and of what the tab has once it has caught up.
 data Kept { card: List<Setting> = [], album: List<Setting> = [], design: Design = Design {} }
 data Model { saved: Kept = Kept {}, own: Kept = Kept {} }
