@@ -1,4 +1,4 @@
-import test_tabs { BrowserTab, css, open_tab, wait }
+import test_tabs { BrowserTab, TestColor, css, open_blank_tab, open_tab, wait }
 import ./clearance
 import ./samples { setting_of }
 import ./space { Point }
@@ -103,4 +103,89 @@ test "the nearer wire covers the further one" {
   click_on_ring(tab, "Depth phase", 60.0)
   wait(50ms)
   expect brightness(tab, Point { x: 0.0, y: 0.0, z: 0.0 }) > 480
+}
+
+// The table is open, and the whole picture is on the screen.
+fn open_on_phone(view: Str) -> BrowserTab {
+  tab = open_blank_tab()
+  tab.add_touch_screen()
+  tab.set_reduced_motion(true)
+  tab.resize(375, 667)
+  tab.visit("/")
+  tab.click("How is the determinant worked out?")
+  tab.click(view)
+  tab.hover(css("h1"))
+  wait(50ms)
+  tab
+}
+
+fn chosen(tab: BrowserTab) -> Text { tab.texts(css(".views [aria-pressed=true]")).join("") }
+
+fn reads_top(tab: BrowserTab) -> Bool {
+  chosen(tab) == "Top"
+    and figures(tab)[1] == "32"
+    and tab.count(css(".crossing-list tbody tr")) == 32
+}
+
+// The colors along the picture's diagonal, which the slightest turn of the lights changes.
+fn diagonal(tab: BrowserTab) -> List<TestColor> {
+  List.filled_by(30, i => tab.color_at(stage, 30.0 + 9.5 * F64(i), 30.0 + 9.5 * F64(i)))
+}
+
+// Moves a finger through these points, which are measured from where it lands, and lifts it.
+// Returns whether the page scrolled.
+fn swipe(tab: BrowserTab, path: [(F64, F64)]) -> Bool {
+  tab.finger_down(stage, 110.0, 220.0)
+  top = tab.bounding_box(stage).y
+  for (right, down) in path {
+    scrolled = top - tab.bounding_box(stage).y
+    tab.finger_move(stage, 110.0 + right, 220.0 + down + scrolled)
+  }
+
+  tab.finger_up()
+  wait(50ms)
+  tab.bounding_box(stage).y != top
+}
+
+test "a finger that scrolls the page leaves the diagram and its table" {
+  tab = open_on_phone("Top")
+  expect swipe(tab, [(each(0.0, 20.0), -150.0)])
+  expect reads_top(tab)
+}
+
+test "a finger that scrolls the page doesn't turn the lights" {
+  tab = open_on_phone("Lights")
+  before = diagonal(tab)
+  expect swipe(tab, [(each(0.0, 20.0), -150.0)])
+  expect diagonal(tab) == before
+}
+
+test "a finger that's dragged sideways turns the ornament, as the mouse does" {
+  set_time_limit(120s)
+  down = each(0.0, -20.0)
+  tab = open_on_phone("Top")
+  before = diagonal(tab)
+  expect not swipe(tab, [(120.0, down)])
+  by_finger = diagonal(tab)
+  expect chosen(tab) == "Lights" and by_finger != before
+
+  tab.click("Top")
+  drag_mouse(tab, 120.0, down)
+  expect diagonal(tab) == by_finger
+}
+
+fn drag_mouse(tab: BrowserTab, right: F64, down: F64) {
+  tab.point_at(stage, 110.0, 220.0)
+  tab.pointer_down()
+  tab.point_at(stage, 110.0 + right, 220.0 + down)
+  tab.pointer_up()
+  wait(50ms)
+}
+
+test "a mouse that's dragged straight up turns the ornament, and so does an arrow key" {
+  tab = open_on_phone("Lights")
+  before = diagonal(tab)
+  if each(true, false) { drag_mouse(tab, 0.0, -150.0) } else { tab.press_in(stage, "up") }
+  wait(50ms)
+  expect diagonal(tab) != before
 }
