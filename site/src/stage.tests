@@ -1,3 +1,5 @@
+import math { pi, tau }
+import random
 import test_tabs { BrowserTab, TestColor, css, open_blank_tab, open_tab, wait }
 import ./clearance
 import ./samples { setting_of }
@@ -132,31 +134,35 @@ fn diagonal(tab: BrowserTab) -> List<TestColor> {
   List.filled_by(30, i => tab.color_at(stage, 30.0 + 9.5 * F64(i), 30.0 + 9.5 * F64(i)))
 }
 
+// `views` has the view that was chosen at each point of the way, and once the finger was lifted.
+data Swipe { has_scrolled: Bool, views: List<Text> }
+
 // Moves a finger through these points, which are measured from where it lands, and lifts it.
-// Returns whether the page scrolled.
-fn swipe(tab: BrowserTab, path: [(F64, F64)]) -> Bool {
+fn swipe(tab: BrowserTab, path: [(F64, F64)]) -> Swipe {
+  var views = List<Text>()
   tab.finger_down(stage, 110.0, 220.0)
   top = tab.bounding_box(stage).y
   for (right, down) in path {
     scrolled = top - tab.bounding_box(stage).y
     tab.finger_move(stage, 110.0 + right, 220.0 + down + scrolled)
+    views.push(chosen(tab))
   }
 
   tab.finger_up()
   wait(50ms)
-  tab.bounding_box(stage).y != top
+  Swipe { has_scrolled: tab.bounding_box(stage).y != top, views: views + [chosen(tab)] }
 }
 
 test "a finger that scrolls the page leaves the diagram and its table" {
   tab = open_on_phone("Top")
-  expect swipe(tab, [(each(0.0, 20.0), -150.0)])
+  expect swipe(tab, [(each(0.0, 20.0), -150.0)]).has_scrolled
   expect reads_top(tab)
 }
 
 test "a finger that scrolls the page doesn't turn the lights" {
   tab = open_on_phone("Lights")
   before = diagonal(tab)
-  expect swipe(tab, [(each(0.0, 20.0), -150.0)])
+  expect swipe(tab, [(each(0.0, 20.0), -150.0)]).has_scrolled
   expect diagonal(tab) == before
 }
 
@@ -165,13 +171,37 @@ test "a finger that's dragged sideways turns the ornament, as the mouse does" {
   down = each(0.0, -20.0)
   tab = open_on_phone("Top")
   before = diagonal(tab)
-  expect not swipe(tab, [(120.0, down)])
+  expect not swipe(tab, [(120.0, down)]).has_scrolled
   by_finger = diagonal(tab)
   expect chosen(tab) == "Lights" and by_finger != before
 
   tab.click("Top")
   drag_mouse(tab, 120.0, down)
   expect diagonal(tab) == by_finger
+}
+
+test "whichever way a finger goes, it either scrolls the page or turns the ornament, never both" {
+  set_time_limit(120s)
+  var rng = random.new(3), scrolls = 0
+  tab = open_on_phone("Top")
+  for _ in 0..24 {
+    // It wavers as it lands, and then heads off anywhere from left, through up, to right.
+    (waver, waver_angle, angle) = (14.0 * rng.float(), tau * rng.float(), pi * rng.float())
+    path = [(waver * waver_angle.cos(), waver * waver_angle.sin())]
+      + [20.0, 100.0].map(far => (far * angle.cos(), -far * angle.sin()))
+    done = swipe(tab, path)
+    if done.has_scrolled {
+      expect done.views.all(it => it == "Top") and reads_top(tab)
+      scrolls += 1
+    } else {
+      expect done.views.last() == "Lights"
+      tab.click("Top")
+    }
+
+    tab.hover(css("h1"))
+  }
+
+  expect 6 <= scrolls <= 18
 }
 
 fn drag_mouse(tab: BrowserTab, right: F64, down: F64) {
