@@ -176,6 +176,11 @@ own card.**
   the album.
 - *Only tested:* that the button does nothing more than that, and that opening a link saves nothing.
 
+**Scrolling the page never changes which diagram you're reading.** A finger turns the ornament once it
+has gone 16 pixels sideways, and further that way than up or down, or else when it's lifted. A touch
+that the browser takes over, as it does to scroll, leaves the view and the turn as they were.
+- *Only tested,* with swipes in many directions, in Chromium's emulation of a phone.
+
 ## Decisions
 
 - Gaps are measured in space, as if the ornament were a meter wide, so 20 mm is 2% of its width.

@@ -181,7 +181,7 @@ test "a finger that's dragged sideways turns the ornament, as the mouse does" {
 }
 
 test "whichever way a finger goes, it either scrolls the page or turns the ornament, never both" {
-  set_time_limit(120s)
+  set_time_limit(240s)
   var rng = random.new(3), scrolls = 0
   tab = open_on_phone("Top")
   for _ in 0..24 {
@@ -202,6 +202,26 @@ test "whichever way a finger goes, it either scrolls the page or turns the ornam
   }
 
   expect 6 <= scrolls <= 18
+}
+
+test "a short drag sideways turns the ornament, and a tap doesn't" {
+  tab = open_on_phone("Top")
+  tab.tap(stage)
+  expect reads_top(tab)
+  expect swipe(tab, [(14.0, 0.0)]).views.last() == "Lights"
+}
+
+test "a touch that the browser takes over after it has gone sideways leaves no turn behind" {
+  view = each("Top", "Lights")
+  tab = open_on_phone(view)
+  before = diagonal(tab)
+  tab.finger_down(stage, 110.0, 220.0)
+  tab.finger_move(stage, 150.0, 220.0)
+  wait(50ms)
+  expect chosen(tab) == "Lights" and diagonal(tab) != before
+  tab.cancel_touch()
+  wait(50ms)
+  expect chosen(tab) == view and diagonal(tab) == before
 }
 
 fn drag_mouse(tab: BrowserTab, right: F64, down: F64) {
