@@ -1,5 +1,6 @@
 #!/usr/bin/env python3
 """Restarts Chromium's graphics process under the built page, which a Stet test can't do."""
+import base64
 import functools
 import http.server
 import json
@@ -87,21 +88,25 @@ class Tab:
     def press(self, label):
         self.run(f"""[...document.querySelectorAll('button')]
           .find(it => (it.ariaLabel ?? it.textContent.trim()) == {json.dumps(label)}).click()""")
+        self.wait_for_frames()
+
+    def wait_for_frames(self):
         self.run("new Promise(done => requestAnimationFrame(() => requestAnimationFrame(done)))")
 
-    def shows(self, text):
-        return text in self.run("document.body.innerText")
+    def count(self, text):
+        return self.run("document.body.innerText").count(text)
 
     def save(self):
         """Returns the saved picture, or None if the page says that it couldn't save it."""
         file = self.browser.downloads / "knots-of-fairy-lights.png"
         file.unlink(missing_ok=True)
+        refusals = self.count(REFUSAL)
         self.press("Save as a picture")
-        until("there's a file or a message", lambda: file.exists() or self.shows(REFUSAL))
+        until("there's a file or a message", lambda: file.exists() or self.count(REFUSAL) > refusals)
         return file.read_bytes() if file.exists() else None
 
-    def pictures(self, selector):
-        code = f"[...document.querySelectorAll('{selector}')].map(it => it.toDataURL()).join(' ')"
+    def pictures(self):
+        code = "[...document.querySelectorAll('canvas')].map(it => it.toDataURL()).join(' ')"
         return self.run(code).split()
 
 
@@ -120,17 +125,42 @@ def open_own_card(browser, address):
     tab = Tab(browser, address)
     card = json.dumps(json.dumps({"settings": settings}))
     tab.run(f"localStorage.knots = {card}; dispatchEvent(new StorageEvent('storage'))")
-    until("the card has its knots", lambda: tab.shows("Your card: 3 of 15"))
+    until("the card has its knots", lambda: tab.count("Your card: 3 of 15"))
     tab.press("Front")
     return tab
 
 
+def open_friends_card(browser, address):
+    card = {"knots": [[n for wave in knot for n in wave] for knot in KNOTS[::-1]], "design": {}}
+    code = base64.urlsafe_b64encode(json.dumps(card).encode()).decode().rstrip("=")
+    tab = Tab(browser, f"{address}?card={code}")
+    tab.wait_for_frames()
+    return tab
+
+
 def check(browser, address):
-    tab = open_own_card(browser, address)
-    before, card = tab.pictures("#card-picture"), tab.save()
-    browser.restart_graphics(tab)
-    until("the card is back", lambda: tab.pictures("#card-picture") == before)
-    assert card and tab.save() == card, "the saved picture isn't the card"
+    own, friends = open_own_card(browser, address), open_friends_card(browser, address)
+    tabs = [own, friends]
+    pictures, cards = [it.pictures() for it in tabs], [it.save() for it in tabs]
+    assert all(cards) and cards[0] != cards[1], "the cards weren't saved"
+
+    def check_all_back():
+        for tab, before, card in zip(tabs, pictures, cards):
+            until("every canvas is back", lambda: tab.pictures() == before)
+            assert tab.save() == card, "the saved picture isn't the card"
+
+    browser.restart_graphics(own)
+    check_all_back()
+
+    # The graphics are away for about half a second, so these presses come before they're back.
+    browser.restart_graphics(own)
+    assert own.save() in (cards[0], None), "a picture that isn't the card was saved"
+    check_all_back()
+
+    browser.restart_graphics(own)
+    for label in ["Take down knot 25", "Undo"]:
+        own.press(label)
+    check_all_back()
 
 
 def main():
