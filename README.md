@@ -5,7 +5,7 @@ The page finds the string's crossings, computes the knot's determinant, and tell
 has changed. Then it hangs provably different knots on a holiday card.
 
     stet run --watch    # serves it at http://127.0.0.1:8080
-    stet test           # the page's tests need Chromium
+    stet test --scripts # the page's tests need Chromium, and the script needs Python
     stet prove
     stet release        # writes the site to site/dist
 
@@ -180,6 +180,12 @@ own card.**
 has gone 16 pixels sideways, and further that way than up or down, or else when it's lifted. A touch
 that the browser takes over, as it does to scroll, leaves the view and the turn as they were.
 - *Only tested,* with swipes in many directions, in Chromium's emulation of a phone.
+
+**Every picture comes back by itself after the browser's graphics restart.** While they're away, "Save
+as a picture" gives no file, and says "This browser wouldn't save the picture."
+- *Checked at run time:* a picture is saved only if its paper, which is painted first, is there.
+- *Only tested,* by test/graphics_restart.py, which crashes Chromium's graphics process under your card
+  and a friend's, and compares every canvas and the saved pictures with what was there before.
 
 ## Decisions
 

@@ -24,6 +24,28 @@ KNOTS = [[(3, 40), (2, 11), (7, 0)], [(3, 86), (2, 11), (5, 0)], [(3, 0), (4, 30
 
 REFUSAL = "This browser wouldn't save the picture."
 
+# A new graphics process doesn't always smooth an edge as the old one did. That has moved one value
+# in 160 by up to 31 of 255, where a missing knot or word moves many by over 100.
+REMEMBER_PICTURES = """
+  pixels = image => {
+    const pen = new OffscreenCanvas(image.width, image.height).getContext('2d', {willReadFrequently: true})
+    pen.drawImage(image, 0, 0)
+    return pen.getImageData(0, 0, image.width, image.height).data
+  }
+  areAlike = (now, then) => {
+    let moved = 0
+    for (let i = 0; i < then.length; i++) {
+      if (Math.abs(now[i] - then[i]) > 48) return false
+      if (now[i] != then[i]) moved++
+    }
+    return now.length == then.length && moved < then.length / 100
+  }
+  canvases = () => [...document.querySelectorAll('canvas')]
+  pictures = canvases().map(pixels)
+  card = pixels(document.querySelector('#card-picture'))
+  pictures.every(it => it.some(value => value > 0))
+"""
+
 
 class Site(http.server.SimpleHTTPRequestHandler):
     def log_message(self, *_):
@@ -105,9 +127,12 @@ class Tab:
         until("there's a file or a message", lambda: file.exists() or self.count(REFUSAL) > refusals)
         return file.read_bytes() if file.exists() else None
 
-    def pictures(self):
-        code = "[...document.querySelectorAll('canvas')].map(it => it.toDataURL()).join(' ')"
-        return self.run(code).split()
+    def has_all_pictures(self):
+        return self.run("pictures.every((it, i) => areAlike(pixels(canvases()[i]), it))")
+
+    def is_card(self, png):
+        file = f"new Blob([Uint8Array.fromBase64('{base64.b64encode(png or b'').decode()}')])"
+        return self.run(f"createImageBitmap({file}).then(it => areAlike(pixels(it), card))")
 
 
 def until(what, condition):
@@ -140,21 +165,21 @@ def open_friends_card(browser, address):
 
 def check(browser, address):
     own, friends = open_own_card(browser, address), open_friends_card(browser, address)
-    tabs = [own, friends]
-    pictures, cards = [it.pictures() for it in tabs], [it.save() for it in tabs]
-    assert all(cards) and cards[0] != cards[1], "the cards weren't saved"
+    for tab in [own, friends]:
+        assert tab.run(REMEMBER_PICTURES), "a canvas was blank to begin with"
 
     def check_all_back():
-        for tab, before, card in zip(tabs, pictures, cards):
-            until("every canvas is back", lambda: tab.pictures() == before)
-            assert tab.save() == card, "the saved picture isn't the card"
+        for tab in [own, friends]:
+            until("every canvas is back", tab.has_all_pictures)
+            assert tab.is_card(tab.save()), "the saved picture isn't the card"
 
     browser.restart_graphics(own)
     check_all_back()
 
     # The graphics are away for about half a second, so these presses come before they're back.
     browser.restart_graphics(own)
-    assert own.save() in (cards[0], None), "a picture that isn't the card was saved"
+    png = own.save()
+    assert png is None or own.is_card(png), "a picture that isn't the card was saved"
     check_all_back()
 
     browser.restart_graphics(own)

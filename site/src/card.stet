@@ -8,15 +8,18 @@ import ./layout
 import ./paint/card as painting
 
 pub view Card(knots: List<Knot>, design: Design) {
+  // How often the browser has given the canvas back empty, as it does when its graphics restart.
+  var wipes = 0
+
   // The picture that's on the canvas, which doesn't depend on the words.
-  var painted: (List<Knot>, Design)? = none
+  var painted: (List<Knot>, Design, Int)? = none
 
   task paint {
-    restart on knots, design
+    restart on knots, design, @wipes
 
     await next_draw()
     pen = canvas()?.get_context("2d") else return
-    picture = (copy knots, Design { ..design, greeting: "", signature: "" })
+    picture = (copy knots, Design { ..design, greeting: "", signature: "" }, @wipes)
     if @painted != picture { painting.picture(pen, knots, design) }
     painting.words(pen, knots.size, design)
     @painted = picture
@@ -29,6 +32,7 @@ pub view Card(knots: List<Knot>, design: Design) {
     height={layout.height}
     role="img"
     aria-label={describe(knots, design)}
+    on.mount={element.on_contextrestored(_ => @wipes += 1)}
   ></canvas>
 }
 
@@ -43,13 +47,25 @@ fn describe(knots: [Knot], design: Design) -> Text {
 action save_picture() {
   skip if running
 
-  picture = canvas() else return
-  png = await picture.blob("image/png")
+  png = if whole_copy() is some(picture) { await picture.blob("image/png") } else { none }
   if png is some(bytes) {
     Files.download(File([bytes], "knots-of-fairy-lights.png", type: "image/png"))
   } else {
     toasts.show("This browser wouldn't save the picture.", kind: :error)
   }
+}
+
+// Returns none if the card is blank. The copy is kept off the GPU, so it can't be lost once it's
+// been looked at.
+fn whole_copy() -> HTMLCanvasElement? {
+  picture = document.create_element("canvas")
+  picture.width = layout.width
+  picture.height = layout.height
+  pen = try picture.get_context("2d", will_read_frequently: true)
+  pen.draw_image(try canvas(), 0, 0)
+
+  // The paper goes on first, so it's missing if anything is.
+  if pen.get_image_data(0, 0, 1, 1).data.list() is [_, _, _, 255] { picture } else { none }
 }
 
 pub view SaveButton() {

@@ -1,6 +1,4 @@
 import test_tabs { BrowserTab, css, wait }
-import ./design { Design }
-import ./link { Sent }
 import ./samples {
   knot_1849, knot_25, near_miss, other_65, rarest, setting_of, square_knot, starting_65, stevedore,
   three_twist,

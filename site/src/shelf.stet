@@ -93,14 +93,19 @@ pub fn put_on_dials(knot: Knot) {
   Window.scroll_to("top")
 }
 
-// It's painted just once, so give it a key if its knot can change.
+// It keeps the knot that it was first given, so give it a key if that can change.
 pub view Thumbnail(knot: Knot, color: Color = gold) {
   <canvas
     width={thumbnail_size}
     height={thumbnail_size}
     aria-hidden="true"
-    on.mount={paint_thumbnail(element, knot, color)}
+    on.mount={keep_painted(element, knot, color)}
   ></canvas>
+}
+
+fn keep_painted(canvas: HTMLCanvasElement, knot: Knot, color: Color) {
+  paint_thumbnail(canvas, knot, color)
+  canvas.on_contextrestored(_ => paint_thumbnail(canvas, knot, color))
 }
 
 fn paint_thumbnail(canvas: HTMLCanvasElement, knot: Knot, color: Color) {

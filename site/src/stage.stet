@@ -23,6 +23,7 @@ data Touch { turn: Turn, side: Side?, right: F64 = 0.0, down: F64 = 0.0, is_turn
 
 var free_turn = first_turn
 var is_on_screen = true
+var is_wiped = false
 var pointers = gestures.Pointers.new()
 var touch: Touch? = none
 
@@ -109,6 +110,9 @@ fn animate(canvas: HTMLCanvasElement) {
   IntersectionObserver(entries => @is_on_screen = entries.last()?.is_intersecting else true)
     .observe(canvas)
 
+  // When the browser's graphics restart, it gives each canvas back empty.
+  canvas.on_contextrestored(_ => @is_wiped = true)
+
   var scene = copy @goal, painted: Shot? = none
   var last_frame = await Window.next_frame()
   loop {
@@ -123,9 +127,10 @@ fn animate(canvas: HTMLCanvasElement) {
       seconds: if @flat is none and not prefers_stillness() { now / 1000.0 } else { 0.0 },
     }
 
-    if @is_on_screen and not (painted is some(last) and last == shot) {
+    if @is_wiped or (@is_on_screen and not (painted is some(last) and last == shot)) {
       picture.paint(pen, shot)
       painted = shot
+      @is_wiped = false
     }
   }
 }
