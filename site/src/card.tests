@@ -156,3 +156,54 @@ test "the saved picture has the paper, the strings and the greeting of the card 
   expect strings.map(((x, y)) => picture.color_at(x, y)) == on_strings
   expect greeting.map(((x, y)) => picture.color_at(x, y)) == on_greeting
 }
+
+fn saved_picture(tab: BrowserTab) -> List<u8> {
+  earlier = tab.downloads().size
+  tab.click("Save as a picture")
+  expect becomes_true(5s, () => tab.downloads().size > earlier)
+  tab.downloads()[earlier].body
+}
+
+// Whether the card is the same, pixel for pixel, as in a tab that has only just opened it.
+fn is_as_new(tab: BrowserTab) -> Bool {
+  fresh = open_still()
+  wait(50ms)
+  above_words = List.filled_by(60, i => (450 + 10 * i, 1698))
+  is_same = shown_at(tab, above_words) == shown_at(fresh, above_words)
+    and saved_picture(tab) == saved_picture(fresh)
+  fresh.close()
+  is_same
+}
+
+const tall_greeting = "GIÁNG SINH ẤM ÁP"
+
+test "a greeting with tall accents leaves no marks" {
+  set_time_limit(120s)
+  tab = open_with([three_twist()])
+  tab.type("Signature", "Ann")
+  for greeting in [tall_greeting, "ẨM ÁP Ẵ Ễ", "Hi"] {
+    tab.type("Greeting", greeting)
+    expect is_as_new(tab)
+  }
+}
+
+// With no signature the greeting is 40 pixels lower, and well clear of the picture.
+test "tall accents are drawn whole, even where they reach the picture" {
+  set_time_limit(120s)
+  tab = open_with([])
+  tab.type("Greeting", tall_greeting)
+  lower = png.decode(saved_picture(tab))
+  tab.type("Signature", "Ann")
+  higher = png.decode(saved_picture(tab))
+
+  var inked = 0
+  for y in 1710..1800 {
+    for x in 100..1400 {
+      if lower.color_at(x, y) != (TestColor { r: 0xf3, g: 0xc8, b: 0x77, a: 255 }) { continue }
+      expect higher.color_at(x, y - 40).r > 230
+      inked += 1
+    }
+  }
+
+  expect inked > 100
+}
