@@ -1,3 +1,4 @@
+import random
 import test_tabs { BrowserTab, TestColor, becomes_true, wait }
 import ./design
 import ./lettering { NoInk, Writing, written_after }
@@ -206,4 +207,23 @@ test "tall accents are drawn whole, even where they reach the picture" {
   }
 
   expect inked > 100
+}
+
+test "after any edits, the card is the same as one that has only just been opened" {
+  set_time_limit(120s)
+  var rng = random.new(each(0..3))
+
+  // Some of these reach far above or below their line.
+  pieces = ["Hi", " ", "Ẫ", "gjy", "🎄", "ปี๊", "A" + "\u{302}".repeat(7), "q" + "\u{32d}".repeat(7)]
+  buttons = ["Wreath", "Tree", "Berry", "Pine", "Frost", "Hang it on the card", "Take all down"]
+  tab = open_with([three_twist()])
+  for _ in 0..4 {
+    if rng.choice(buttons) is some(button) and tab.is_enabled(button) { tab.click(button) }
+    for _ in 0..3 {
+      words = List.filled_by(rng.below(4), _ => rng.choice(pieces) else never).join("")
+      tab.type(if rng.below(3) == 0 { "Signature" } else { "Greeting" }, words)
+    }
+
+    expect is_as_new(tab)
+  }
 }
