@@ -181,6 +181,10 @@ has gone 16 pixels sideways, and further that way than up or down, or else when 
 that the browser takes over, as it does to scroll, leaves the view and the turn as they were.
 - *Only tested,* with swipes in many directions, in Chromium's emulation of a phone.
 
+**A saved picture shows just the card's present knots, words and style, whatever happened before.**
+Tall accents are drawn whole, over the picture if they reach it.
+- *Only tested:* after random edits, it's the same, pixel for pixel, as a newly opened card's.
+
 **Every picture comes back by itself after the browser's graphics restart.** While they're away, "Save
 as a picture" gives no file, and says "This browser wouldn't save the picture."
 - *Checked at run time:* a picture is saved only if its paper, which is painted first, is there.

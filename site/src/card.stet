@@ -8,10 +8,14 @@ import ./layout
 import ./paint/card as painting
 
 pub view Card(knots: List<Knot>, design: Design) {
-  // How often the browser has given the canvas back empty, as it does when its graphics restart.
+  // The picture is slow to paint, and the words can reach any part of it. So it's kept without
+  // them.
+  var backdrop = blank_card()
+
+  // How often the browser has given a canvas back empty, as it does when its graphics restart.
   var wipes = 0
 
-  // The picture that's on the canvas, which doesn't depend on the words.
+  // What's on the backdrop.
   var painted: (List<Knot>, Design, Int)? = none
 
   task paint {
@@ -19,8 +23,11 @@ pub view Card(knots: List<Knot>, design: Design) {
 
     await next_draw()
     pen = canvas()?.get_context("2d") else return
+    backdrop_pen = @backdrop.get_context("2d") else return
     picture = (copy knots, Design { ..design, greeting: "", signature: "" }, @wipes)
-    if @painted != picture { painting.picture(pen, knots, design) }
+    if @painted != picture { painting.picture(backdrop_pen, knots, design) }
+    pen.clear_rect(0, 0, layout.width, layout.height)
+    pen.draw_image(@backdrop, 0, 0)
     painting.words(pen, knots.size, design)
     @painted = picture
   }
@@ -32,11 +39,18 @@ pub view Card(knots: List<Knot>, design: Design) {
     height={layout.height}
     role="img"
     aria-label={describe(knots, design)}
-    on.mount={element.on_contextrestored(_ => @wipes += 1)}
+    on.mount={for it in [element, @backdrop] { it.on_contextrestored(_ => @wipes += 1) }}
   ></canvas>
 }
 
 fn canvas() -> HTMLCanvasElement? { document.element("canvas#card-picture") }
+
+fn blank_card() -> HTMLCanvasElement {
+  blank = document.create_element("canvas")
+  blank.width = layout.width
+  blank.height = layout.height
+  blank
+}
 
 fn describe(knots: [Knot], design: Design) -> Text {
   numbers = knots.map(it => "{it.determinant}").join(", ")
@@ -58,9 +72,7 @@ action save_picture() {
 // Returns none if the card is blank. The copy is kept off the GPU, so it can't be lost once it's
 // been looked at.
 fn whole_copy() -> HTMLCanvasElement? {
-  picture = document.create_element("canvas")
-  picture.width = layout.width
-  picture.height = layout.height
+  picture = blank_card()
   pen = try picture.get_context("2d", will_read_frequently: true)
   pen.draw_image(try canvas(), 0, 0)
 

@@ -12,7 +12,7 @@ import ./pen { Color, Lettering, Spot, disc, glow, gold, rgb, stroke, trace, whi
 const words_top = layout.picture_bottom + 10.0
 const serif = `"Iowan Old Style", "Palatino Linotype", Palatino, Georgia, serif`
 
-// The picture takes far longer to paint than the words, so each can be painted by itself.
+// Covers the whole card, and leaves bare paper for the words.
 pub fn picture(pen: CanvasRenderingContext2D, knots: [Knot], design: Design) {
   var rng = random.new(1224)
   paper = rgb(design.paper.color)
@@ -29,6 +29,8 @@ pub fn picture(pen: CanvasRenderingContext2D, knots: [Knot], design: Design) {
   }
 
   baubles(pen, knots, places, design)
+  pen.fill_style = paper.css()
+  pen.fill_rect(0, words_top, width, height - words_top)
 }
 
 fn baubles(pen: CanvasRenderingContext2D, knots: [Knot], places: [Place], design: Design) {
@@ -62,9 +64,8 @@ fn fade_out(pen: CanvasRenderingContext2D, paper: Color) {
   pen.fill_rect(0, top, width, words_top - top)
 }
 
+// It rubs nothing out, so it needs a picture that has no words yet.
 pub fn words(pen: CanvasRenderingContext2D, knot_count: Size, design: Design) {
-  pen.fill_style = rgb(design.paper.color).css()
-  pen.fill_rect(0, words_top, width, height - words_top)
   is_signed = not design.signature.is_blank()
   line(pen, design.greeting, if is_signed { 1800.0 } else { 1840.0 }, 132.0, gold)
   line(pen, design.signature, 1918.0, 58.0, white)
