@@ -168,7 +168,7 @@ aren't listed, counted or kept.
   the album grows by just that many. Each then counts as one that you have, also once the album's
   settings are opened again. That a reload finds those settings is only tested.
 - *Where that stops:* if the browser refuses the save, the page says that in place of "Added…", but
-  still marks the knots as yours.
+  still marks the knots as yours. They're saved only with a later change.
 
 **A friend's card changes your album only when you press "Keep the new ones", and never changes your
 own card.**
@@ -209,9 +209,14 @@ as a picture" gives no file, and says "This browser wouldn't save the picture."
   never replaces, and Hang never takes down. Swap just hangs its knot, if the old one has gone and
   there's room.
 - If another tab has filled all the new knots' places first, "Keep the new ones" says "Added 0 knots to
-  your album." and saves nothing.
+  your album." and saves nothing, unless an earlier save was refused.
 - A friend's card doesn't show the album's "couldn't be read" notice. Keeping from it ends that notice,
   and puts the text aside, as any keep does.
+- Collect and Search go on until they end, even behind a friend's card, so they can change your card and
+  album while it's on show.
+- Each take-down has its own Undo offer, and they may pile up.
+- Saved words and style that can't be read are reset without a notice.
+- A bauble may garble a crossing whose strands are close. Its number is still right.
 - A place always has the same hint, and pressing it gives the depth dial the focus.
 - A string that nearly touches itself still has its exact determinant shown. One that touches has none.
 - A diagram leaves out a crossing's number where there's no room for it, and has no numbers above 60
