@@ -224,7 +224,7 @@ as a picture" gives no file, and says "This browser wouldn't save the picture."
 
 ## The code
 
-It's all in site/src, and each file's tests are beside it. atlas.tests tries every diagram, by taking
+It's all in site/src, and each file's tests are beside it, apart from the script in test/. atlas.tests tries every diagram, by taking
 one setting from each region of phases. slow/count_diagrams.stet counts them another way, which takes
 minutes of processor time, so run it by hand after a change to the crossing list. Likewise run
 slow/count_places.stet after a change to the gap or to how random settings are drawn.

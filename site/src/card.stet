@@ -8,8 +8,7 @@ import ./layout
 import ./paint/card as painting
 
 pub view Card(knots: List<Knot>, design: Design) {
-  // The picture is slow to paint, and the words can reach any part of it. So it's kept without
-  // them.
+  // The picture without the words. It's slow to paint, and they can reach any part of it.
   var backdrop = blank_card()
 
   // How often the browser has given a canvas back empty, as it does when its graphics restart.
@@ -26,6 +25,8 @@ pub view Card(knots: List<Knot>, design: Design) {
     backdrop_pen = @backdrop.get_context("2d") else return
     picture = (copy knots, Design { ..design, greeting: "", signature: "" }, @wipes)
     if @painted != picture { painting.picture(backdrop_pen, knots, design) }
+
+    // If the backdrop has been lost, the card mustn't keep an older picture.
     pen.clear_rect(0, 0, layout.width, layout.height)
     pen.draw_image(@backdrop, 0, 0)
     painting.words(pen, knots.size, design)
