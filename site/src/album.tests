@@ -38,7 +38,7 @@ fn pool() -> List<Knot> {
   ].map(tied)
 }
 
-// Filling a place in the ticket's words, on a plain list.
+// A clear knot fills its determinant's place, if that's empty. This does it on a plain list.
 fn model_fill(edit model: List<Knot>, candidate: Knot) -> Bool {
   fills =
     candidate.pass.millimeters >= 20 and model.all(it => it.determinant != candidate.determinant)

@@ -1,4 +1,5 @@
 import test_tabs { css, open_tab, wait }
+import ./labels { show_working }
 import ./samples { stevedore, three_twist }
 import ./tabs { click_on_ring, figures, open_with }
 
@@ -21,7 +22,7 @@ test "the page fits a phone, even with its largest figures" {
 
   expect figures(tab) == ["259,233", "127", "4 mm"]
   tab.resize(340, 700)
-  for control in ["Side", "How is the determinant worked out?", "Surprise me"] {
+  for control in ["Side", show_working, "Surprise me"] {
     tab.click(control)
     expect not tab.overflows_horizontally(css("html"))
     expect not tab.overflows_horizontally(css(".readout"))

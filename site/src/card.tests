@@ -1,13 +1,13 @@
 import random
 import test_tabs { BrowserTab, TestColor, becomes_true, wait }
 import ./design
+import ./labels { hang_it }
 import ./lettering { NoInk, Writing, written_after }
-import ./link { Sent }
 import ./paint/pen { Lettering, Spot }
 import ./png
-import ./samples { near_miss, setting_of, square_knot, stevedore, three_twist }
+import ./samples { knot_1849, near_miss, setting_of, square_knot, stevedore, three_twist }
 import ./strand
-import ./tabs { card_picture, color_on_card, open_still, open_with }
+import ./tabs { card_picture, color_on_card, link_to, open_still, open_with }
 import ./waves
 
 with test_tabs
@@ -66,9 +66,7 @@ test "a tag's figure is dark against its gold" {
 fn texts(written: [Writing]) -> List<Text> { written.map(it => it.text) }
 
 // Their determinants are 9, 1,849 and 7.
-fn three_knots() -> List<waves.Setting> {
-  [stevedore(), setting_of((5, 7, 9), (10, 30, 0)), three_twist()]
-}
+fn three_knots() -> List<waves.Setting> { [stevedore(), knot_1849(), three_twist()] }
 
 test "each tag prints its own knot's determinant, at the foot of its bauble"
     with Lettering = NoInk {} {
@@ -106,13 +104,12 @@ test "the footnote counts the knots that are on the card" with Lettering = NoInk
 
 test "a card from a link prints its words, and only the knots that passed"
     with Lettering = NoInk {} {
-  sent = Sent {
-    settings: [near_miss(), stevedore(), square_knot(), three_twist()],
+  address = link_to(
+    [near_miss(), stevedore(), square_knot(), three_twist()],
     design: design.Design { greeting: "Season's Greetings", signature: "From Emmy" },
-  }
-
+  )
   tab = open_still()
-  expect texts(written_after(() => tab.visit("/?card={link.write(sent)}"))) == [
+  expect texts(written_after(() => tab.visit(address))) == [
     "9",
     "7",
     "Season's Greetings",
@@ -215,7 +212,7 @@ test "after any edits, the card is the same as one that has only just been opene
 
   // Some of these reach far above or below their line.
   pieces = ["Hi", " ", "Ẫ", "gjy", "🎄", "ปี๊", "A" + "\u{302}".repeat(7), "q" + "\u{32d}".repeat(7)]
-  buttons = ["Wreath", "Tree", "Berry", "Pine", "Frost", "Hang it on the card", "Take all down"]
+  buttons = ["Wreath", "Tree", "Berry", "Pine", "Frost", hang_it, "Take all down"]
   tab = open_with([three_twist()])
   for _ in 0..4 {
     if rng.choice(buttons) is some(button) and tab.is_enabled(button) { tab.click(button) }

@@ -1,7 +1,8 @@
 import test_tabs { BrowserTab, css, wait }
+import ./labels { keep_it, keep_new }
 import ./samples {
-  knot_1849, knot_25, near_miss, other_65, rarest, setting_of, square_knot, starting_65, stevedore,
-  three_twist,
+  knot_14641, knot_1849, knot_25, near_miss, other_65, rarest, setting_of, square_knot, starting_65,
+  stevedore, three_twist,
 }
 import ./tabs {
   card_picture, has_album, has_card, link_to, messages, notices, on_dials, open_still, open_with,
@@ -10,8 +11,6 @@ import ./tabs {
 import ./waves { Setting }
 
 with test_tabs
-
-const keep_new = "Keep the new ones"
 
 fn five_knots() -> List<Setting> {
   [starting_65(), stevedore(), knot_1849(), three_twist(), knot_25()]
@@ -120,7 +119,7 @@ test "a knot that only shares a determinant with the album's is called neither m
 }
 
 test "a card of one knot is counted in the singular" {
-  tab = open_still(link_to([setting_of((5, 7, 9), (0, 5, 138))]))
+  tab = open_still(link_to([knot_14641()]))
   expect entries(tab) == ["14,641: New to you"] and tally(tab) == "You already have 0 of 1 knot."
   tab.click(keep_new)
   expect messages(tab) == ["Added 1 knot to your album. ×"]
@@ -211,7 +210,7 @@ test "a keep that the browser won't save is told of, and is saved with a later c
 
   tab.set_storage_full(false)
   tab.click("Make your own")
-  tab.click("Keep it in the album")
+  tab.click(keep_it)
   tab.reload()
   expect has_album(tab, [three_twist(), starting_65()])
 }

@@ -1,5 +1,7 @@
 import ./crossings as finding
-import ./samples { likely_knot, setting_of, square_knot, stevedore, three_twist }
+import ./samples {
+  knot_1849, likely_knot, other_65, setting_of, square_knot, stevedore, three_twist,
+}
 import ./sides { Side, seen_from }
 import ./waves { Setting, Wave, phase_of }
 
@@ -35,9 +37,9 @@ test "published Lissajous knots have the determinants in the tables" {
 // direction, and eliminates with fractions.
 test "larger knots have the determinants that another method finds" {
   expect determinant_of(setting_of((3, 4, 5), (6, 40, 0))) == 15
-  expect determinant_of(setting_of((3, 4, 7), (6, 40, 0))) == 65
+  expect determinant_of(other_65()) == 65
   expect determinant_of(setting_of((5, 6, 7), (13, 50, 0))) == 1025
-  expect determinant_of(setting_of((5, 7, 9), (10, 30, 0))) == 1849
+  expect determinant_of(knot_1849()) == 1849
   expect determinant_of(setting_of((7, 8, 9), (10, 25, 0))) == 35_055
   expect determinant_of(setting_of((9, 8, 7), (33, 5, 71))) == 259_233
 }

@@ -1,19 +1,16 @@
 import json
 import test_tabs { BrowserTab, becomes_true }
-import ./design { Design }
-import ./link { Sent }
+import ./labels { hang_it, start_collecting }
 import ./samples {
-  near_miss, other_65, setting_of, square_knot, starting_65, stevedore, three_twist,
+  knot_1849, near_miss, other_65, setting_of, square_knot, starting_65, stevedore, three_twist,
 }
 import ./tabs {
-  collected, has_album, has_card, notices, open_still, open_with, open_with_album, place_text,
-  progress, save_album_elsewhere, save_elsewhere, saved_settings,
+  collected, has_album, has_card, link_to, notices, open_still, open_with, open_with_album,
+  place_text, progress, save_album_elsewhere, save_elsewhere, saved_settings,
 }
 import ./waves { Setting }
 
 with test_tabs
-
-const hang_it = "Hang it on the card"
 
 test "a card that's older than the album fills it without a save, and its knots outlast it" {
   tab = open_with([three_twist(), stevedore()])
@@ -42,7 +39,7 @@ test "a knot that's hung fills an empty place, and leaves a filled one alone" {
 test "the knots that Collect hangs fill their places" {
   tab = open_still()
   tab.set_frame_rate(4)
-  tab.click("Collect from random settings")
+  tab.click(start_collecting)
   expect becomes_true(5s, () => collected(tab).size >= 3)
   tab.click("Stop collecting")
   expect has_album(tab, saved_settings(tab))
@@ -103,8 +100,7 @@ test "a change to the card alone doesn't end the album's notice" {
 test "opening a link shows neither the album nor its notice, and fills no place" {
   text = json.fill(`{"settings":[?,"tinsel"]}`, three_twist())
   tab = open_with_text([], text)
-  sent = Sent { settings: [starting_65(), setting_of((5, 7, 9), (10, 30, 0))], design: Design {} }
-  tab.visit("/?card={link.write(sent)}")
+  tab.visit(link_to([starting_65(), knot_1849()]))
   expect tab.is_visible("A card for you") and not tab.screen().contains("album")
   tab.click("Make your own")
   expect progress(tab) == "1 of 43" and tab.stored(:local, "album") == text

@@ -1,12 +1,12 @@
 import ./crossings as finding
-import ./samples { setting_of }
+import ./samples { setting_of, starting_65 }
 
 fn distance(arc: [Point], point: Point) -> F64 {
   arc.map(it => it.distance_to(point)).min() else panic("the arc is empty")
 }
 
 test "at each crossing the arc on top runs through, and the two below stop just short" {
-  setting = setting_of((3, 4, 7), (0, 30, 75))
+  setting = starting_65()
   found = finding.find(setting) else panic("the sample touches itself")
   flat = Flat(setting, found)
   expect flat.arcs.size == 17

@@ -1,4 +1,5 @@
 import test_tabs { BrowserTab, css, wait }
+import ./labels { keep_instead, keep_it }
 import ./samples { other_65, rarest, square_knot, starting_65, stevedore, three_twist, tied }
 import ./tabs {
   dial, has_album, has_card, messages, on_dials, open_still, open_with, open_with_album, place_text,
@@ -67,7 +68,7 @@ test "knots that were taken down can be hung again from the album, each at the e
 test "Hang waits for room on the card" {
   set_time_limit(120s)
   tab = open_with(rarest())
-  tab.click("Keep it in the album")
+  tab.click(keep_it)
   expect progress(tab) == "16 of 43" and tab.is_disabled("Hang 65")
   tab.click("Take down knot 423")
   expect progress(tab) == "16 of 43"
@@ -82,7 +83,7 @@ test "Swap takes the card's knot down with Undo, and leaves the album alone" {
   tab = open_with(card)
   tab.set_frame_rate(4)
   dial(tab, other_65())
-  tab.click("Keep this one instead")
+  tab.click(keep_instead)
   tab.hover(css("h1"))
   wait(11s)
   expect place_text(tab, 65) == "65 Swap"

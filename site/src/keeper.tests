@@ -1,18 +1,16 @@
 import json
 import test_tabs { BrowserTab, css, wait }
-import ./design { Design }
-import ./link { Sent }
-import ./samples { near_miss, other_65, rarest, setting_of, starting_65, stevedore, three_twist }
+import ./labels { keep_instead, keep_it }
+import ./samples {
+  knot_1849, knot_25, near_miss, other_65, rarest, setting_of, starting_65, stevedore, three_twist,
+}
 import ./tabs {
-  dial, figures, has_album, has_card, messages, notices, open_still, open_with, open_with_album,
-  place_text, progress, save_album_elsewhere, save_elsewhere,
+  dial, figures, has_album, has_card, link_to, messages, notices, open_still, open_with,
+  open_with_album, place_text, progress, save_album_elsewhere, save_elsewhere,
 }
 import ./waves { Setting }
 
 with test_tabs
-
-const keep_it = "Keep it in the album"
-const instead = "Keep this one instead"
 
 fn reason(tab: BrowserTab) -> Text { tab.texts(css("#keep-reason")).join("") }
 
@@ -42,7 +40,7 @@ test "a knot that isn't clear can't be kept, and the page says why" {
 test "a knot that isn't clear can't replace one that is" {
   tab = open_with([setting_of((5, 6, 7), (3, 18, 96))])
   dial(tab, near_miss())
-  expect tab.is_disabled(instead)
+  expect tab.is_disabled(keep_instead)
   expect reason(tab) == "It nearly touches itself. The album needs a gap of 20 mm."
 }
 
@@ -53,7 +51,7 @@ test "another setting can be kept instead, with Undo, and neither changes the ca
   expect tab.is_disabled(keep_it)
   dial(tab, other_65())
   expect reason(tab) == "Your album's 65 has another setting."
-  tab.click(instead)
+  tab.click(keep_instead)
   expect messages(tab) == ["Replaced the album's 65. Undo ×"]
   expect has_album(tab, [three_twist(), other_65(), stevedore()]) and has_card(tab, card)
 
@@ -65,7 +63,7 @@ test "another setting can be kept instead, with Undo, and neither changes the ca
 test "Undo is offered for ten seconds" {
   tab = open_with_album([], [other_65()])
   tab.set_frame_rate(4)
-  tab.click(instead)
+  tab.click(keep_instead)
   tab.hover(css("h1"))
   wait(9s)
   expect tab.is_visible("Undo")
@@ -75,7 +73,7 @@ test "Undo is offered for ten seconds" {
 
 test "Undo puts the old setting back whatever is there by then, and keeps the other places" {
   tab = open_with_album([], [other_65()])
-  tab.click(instead)
+  tab.click(keep_instead)
   save_album_elsewhere(tab, [third_65(), three_twist()], is_heard: each(true, false))
   tab.click("Undo")
   expect has_album(tab, [other_65(), three_twist()])
@@ -84,7 +82,7 @@ test "Undo puts the old setting back whatever is there by then, and keeps the ot
 test "Undo brings back the setting that was really replaced, even if the tab hadn't heard of it" {
   tab = open_with_album([], [other_65()])
   save_album_elsewhere(tab, [third_65(), three_twist()], is_heard: false)
-  tab.click(instead)
+  tab.click(keep_instead)
   expect has_album(tab, [starting_65(), three_twist()])
   tab.click("Undo")
   expect has_album(tab, [third_65(), three_twist()])
@@ -93,7 +91,7 @@ test "Undo brings back the setting that was really replaced, even if the tab had
 test "no Undo is offered if another tab had kept that very setting" {
   tab = open_with_album([], [other_65()])
   save_album_elsewhere(tab, [starting_65()], is_heard: false)
-  tab.click(instead)
+  tab.click(keep_instead)
   expect has_album(tab, [starting_65()]) and messages(tab).is_empty()
 }
 
@@ -106,7 +104,7 @@ test "a plain Keep never replaces a knot that the tab hadn't heard of" {
   }
 
   tab.click(keep_it)
-  expect progress(tab) == "1 of 43" and tab.is_enabled(instead)
+  expect progress(tab) == "1 of 43" and tab.is_enabled(keep_instead)
 }
 
 test "a saved album is judged afresh, and takes a change from a tab that missed a save" {
@@ -122,19 +120,17 @@ test "a saved album is judged afresh, and takes a change from a tab that missed 
   tab.store(:local, "album", text)
   tab.reload()
   expect tab.texts(css(".filled .number")) == ["7", "65"] and progress(tab) == "2 of 43"
-  expect notices(tab) == ["1 album knot couldn't be read."] and tab.is_enabled(instead)
+  expect notices(tab) == ["1 album knot couldn't be read."] and tab.is_enabled(keep_instead)
   expect tab.stored(:local, "album") == text
 
-  twenty_five = setting_of((3, 4, 7), (0, 30, 110))
   save_album_elsewhere(tab, [three_twist(), other_65(), stevedore()], is_heard: false)
-  dial(tab, twenty_five)
+  dial(tab, knot_25())
   tab.click(keep_it)
   tab.reload()
-  kept = [three_twist(), stevedore(), twenty_five, other_65()]
+  kept = [three_twist(), stevedore(), knot_25(), other_65()]
   expect has_album(tab, kept) and notices(tab).is_empty()
 
-  sent = Sent { settings: [starting_65(), setting_of((5, 7, 9), (10, 30, 0))], design: Design {} }
-  tab.visit("/?card={link.write(sent)}")
+  tab.visit(link_to([starting_65(), knot_1849()]))
   expect tab.is_visible("A card for you")
   tab.back()
   expect has_album(tab, kept)

@@ -1,16 +1,13 @@
 import json
 import test_tabs { BrowserTab, becomes_true, css, wait }
-import ./design { Design }
-import ./link { Sent }
+import ./labels { hang_it, start_collecting }
 import ./samples { other_65, rarest, starting_65, stevedore, three_twist, tied }
 import ./tabs {
-  collected, has_card, messages, notices, numbers, open_still, open_with, save_elsewhere,
+  collected, has_card, link_to, messages, notices, numbers, open_still, open_with, save_elsewhere,
   saved_settings,
 }
 
 with test_tabs
-
-const hang_it = "Hang it on the card"
 
 test "Undo brings back a whole card after Collect has filled it, and can be undone in turn" {
   set_time_limit(120s)
@@ -18,8 +15,8 @@ test "Undo brings back a whole card after Collect has filled it, and can be undo
   tab = open_with(mine)
   tab.set_frame_rate(4)
   tab.click("Take all down")
-  tab.click("Collect from random settings")
-  expect becomes_true(9s, () => tab.is_visible("Collect from random settings"))
+  tab.click(start_collecting)
+  expect becomes_true(9s, () => tab.is_visible(start_collecting))
   found = saved_settings(tab)
   expect found.size == 15
 
@@ -96,11 +93,11 @@ test "knots that come back while another tab is collecting are all kept" {
   other = open_still()
   for it in [tab, other] { it.set_frame_rate(4) }
   tab.click("Take all down")
-  other.click("Collect from random settings")
+  other.click(start_collecting)
   wait(1s)
   expect other.is_visible("Stop collecting") and not collected(tab).is_empty()
   tab.click("Undo")
-  expect becomes_true(30s, () => other.is_visible("Collect from random settings"))
+  expect becomes_true(30s, () => other.is_visible(start_collecting))
 
   card = saved_settings(tab)
   expect card.size == 15 and card[..3] == mine and has_card(tab, card) and has_card(other, card)
@@ -159,6 +156,6 @@ test "any change to the card ends the notice, and the old text is kept aside" {
 test "a card from a link says nothing of this browser's own saved knots" {
   tab = open_with_text("tinsel")
   expect notices(tab) == ["Your saved knots couldn't be read."]
-  tab.visit("/?card={link.write(Sent { settings: [three_twist()], design: Design {} })}")
+  tab.visit(link_to([three_twist()]))
   expect tab.is_visible("A card for you") and notices(tab).is_empty()
 }

@@ -1,5 +1,6 @@
 // The figures here were worked out by a separate program. The page rounds its gaps down.
 import test_tabs { css }
+import ./labels { hang_it }
 import ./samples { setting_of }
 import ./tabs { click_on_ring, figures, headline, open_still, open_with, point_on_ring }
 
@@ -101,7 +102,7 @@ test "a gap of just 20 mm is wide enough" {
   tab = open_still()
   click_on_ring(tab, "Width phase", 19.0)
   expect figures(tab)[2] == "20 mm" and tab.count(css(".too-close")) == 0
-  expect tab.is_enabled("Hang it on the card")
+  expect tab.is_enabled(hang_it)
 }
 
 test "a gap that rounds down to nothing isn't shown as a touch" {
@@ -113,5 +114,5 @@ test "a gap that rounds down to nothing isn't shown as a touch" {
   }
 
   expect figures(tab)[0] != "–" and tab.texts(css(".too-close dd")) == ["< 2 mm"]
-  expect tab.is_disabled("Hang it on the card")
+  expect tab.is_disabled(hang_it)
 }

@@ -3,6 +3,7 @@ import json
 import random { Rng }
 import test_tabs { BrowserTab, css }
 import ./design { Design, Line, Paper }
+import ./labels { hang_it, keep_instead, keep_it, keep_new }
 import ./samples {
   knot_14641, knot_1849, knot_25, other_65, square_knot, starting_65, stevedore, three_twist, tied,
   whole_album,
@@ -14,11 +15,6 @@ import ./tabs {
 import ./waves { Setting }
 
 with test_tabs
-
-const hang_it = "Hang it on the card"
-const keep_it = "Keep it in the album"
-const keep_instead = "Keep this one instead"
-const keep_new = "Keep the new ones"
 
 fn says_unsaved(tab: BrowserTab) -> Bool { tab.screen().contains("couldn't be saved") }
 

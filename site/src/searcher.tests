@@ -1,4 +1,5 @@
 import test_tabs { BrowserTab, becomes_true, css, wait }
+import ./labels { start_collecting, start_searching }
 import ./samples { rarest, starting_65, whole_album }
 import ./tabs {
   collected, has_album, has_card, numbers, on_dials, open_still, open_with, open_with_album,
@@ -7,7 +8,6 @@ import ./tabs {
 
 with test_tabs
 
-const start = "Search for missing knots"
 const cheer = "Congratulations! You've found all 43, and your album is complete."
 
 fn said(tab: BrowserTab) -> Text { tab.texts(css("#search-report")).join("") }
@@ -22,8 +22,8 @@ test "a search fills empty places from 200 settings, and changes nothing else" {
   set_time_limit(3m)
   tab = open_with(rarest())
   tab.set_frame_rate(4)
-  tab.click(start)
-  expect becomes_true(30s, () => tab.is_visible(start))
+  tab.click(start_searching)
+  expect becomes_true(30s, () => tab.is_visible(start_searching))
 
   album = saved_album(tab)
   expect album.size > 15 and has_album(tab, album) and rarest().all(it => album.has(it))
@@ -34,13 +34,13 @@ test "a search fills empty places from 200 settings, and changes nothing else" {
 test "a search ends at Stop, and keeps what it had found" {
   tab = open_still()
   tab.set_frame_rate(4)
-  tab.click(start)
+  tab.click(start_searching)
   wait(1s)
   tab.click("Stop searching")
   (tried, found) = counts(tab)
   wait(1s)
   expect 0 < found <= tried < 200 and counts(tab) == (tried, found)
-  expect progress(tab) == "{found} of 43" and tab.is_enabled(start)
+  expect progress(tab) == "{found} of 43" and tab.is_enabled(start_searching)
 }
 
 // A plain loop is the commonest knot, and its place is the first.
@@ -48,9 +48,9 @@ test "a search stops when the album is complete" {
   set_time_limit(120s)
   tab = open_with_album([], whole_album()[1..])
   tab.set_frame_rate(4)
-  tab.click(start)
+  tab.click(start_searching)
   expect becomes_true(5s, () => progress(tab) == "43 of 43")
-  expect tab.is_disabled(start) and tab.is_visible(cheer)
+  expect tab.is_disabled(start_searching) and tab.is_visible(cheer)
   (tried, found) = counts(tab)
   wait(1s)
   expect tried < 200 and found == 1 and counts(tab) == (tried, found)
@@ -61,7 +61,7 @@ test "a search doesn't count or replace what another tab has found, even unheard
   tab = open_still()
   tab.set_frame_rate(4)
   save_album_elsewhere(tab, whole_album(), is_heard: false)
-  tab.click(start)
+  tab.click(start_searching)
   expect becomes_true(5s, () => tab.is_visible(cheer))
   expect counts(tab).1 == 0 and has_album(tab, whole_album())
 }
@@ -70,15 +70,15 @@ test "two tabs that search while a third collects lose nothing, and count each f
   set_time_limit(5m)
   (first, second, third) = (open_still(), open_still(), open_still())
   for it in [first, second, third] { it.set_frame_rate(4) }
-  first.click(start)
-  second.click(start)
+  first.click(start_searching)
+  second.click(start_searching)
   wait(1s)
   for it in [first, second] { it.click("Stop searching") }
   early = saved_album(first)
   expect early.size == counts(first).1 + counts(second).1
 
-  first.click(start)
-  third.click("Collect from random settings")
+  first.click(start_searching)
+  third.click(start_collecting)
   wait(1s)
   first.click("Stop searching")
   third.click("Stop collecting")

@@ -1,7 +1,6 @@
 import test_tabs { css, open_tab }
-import ./design { Design }
 import ./samples { near_miss, square_knot, stevedore, three_twist }
-import ./tabs { card_picture, open_still, open_with }
+import ./tabs { card_picture, link_to, open_still, open_with }
 
 with test_tabs
 
@@ -21,8 +20,7 @@ test "a friend who opens the link sees the same card, and keeps their own" {
 }
 
 test "a made-up link can't put a near miss or a repeated determinant on a card" {
-  forged = Sent { settings: [stevedore(), near_miss(), square_knot()], design: Design {} }
-  tab = open_still("/?card={link.write(forged)}")
+  tab = open_still(link_to([stevedore(), near_miss(), square_knot()]))
   expect tab.name_of(card_picture)
     == "A card of a tree with knots whose determinants are 9. Happy Holidays"
   expect tab.has_text(css(".alert"), "2 strings were left off")

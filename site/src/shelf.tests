@@ -1,20 +1,21 @@
 import test_tabs { css }
-import ./samples { near_miss, setting_of, square_knot, stevedore, three_twist }
-import ./strand
-import ./tabs { click_on_ring, collected, figures, headline, open_still, open_with, save_elsewhere }
+import ./labels { hang_it }
+import ./samples { knot_1849, near_miss, setting_of, square_knot, stevedore, three_twist }
+import ./tabs {
+  click_on_ring, collected, figures, headline, open_still, open_with, save_elsewhere,
+  thumbnail_shows,
+}
 import ./waves { Setting }
 
 with test_tabs
 
-const hang = "Hang it on the card"
-
 test "knots are hung once each, and are still there after a reload" {
   tab = open_still()
   expect collected(tab).is_empty() and tab.is_disabled("Take all down")
-  tab.click(hang)
-  expect tab.is_disabled(hang) and tab.is_visible("This one is on your card.")
+  tab.click(hang_it)
+  expect tab.is_disabled(hang_it) and tab.is_visible("This one is on your card.")
   click_on_ring(tab, "Depth phase", 110.0)
-  tab.click(hang)
+  tab.click(hang_it)
   tab.reload()
   expect collected(tab) == ["65", "25"]
   expect tab.is_visible("Your card: 2 of 15") and tab.texts(css("h2 small")) == ["2 of 15"]
@@ -22,14 +23,14 @@ test "knots are hung once each, and are still there after a reload" {
 
 test "the page says why a knot can't be hung" {
   tab = open_still()
-  tab.click(hang)
+  tab.click(hang_it)
   for (degrees, reason) in [
     (160.0, "Your card has a 65 already, so this one isn't provably new."),
     (55.0, "It nearly touches itself at the red ring. The card needs a gap of 20 mm."),
     (120.0, "A string that touches itself can't go on the card."),
   ] {
     click_on_ring(tab, "Depth phase", degrees)
-    expect tab.is_disabled(hang) and tab.texts(css("#obstacle")) == [reason]
+    expect tab.is_disabled(hang_it) and tab.texts(css("#obstacle")) == [reason]
   }
 }
 
@@ -53,7 +54,7 @@ test "a collected knot can be put back on the dials" {
 test "Undo puts a knot back in its place" {
   tab = open_with([three_twist(), stevedore()])
   tab.click("Take down knot 7")
-  tab.click(hang)
+  tab.click(hang_it)
   tab.click("Undo")
   expect collected(tab) == ["7", "9", "65"] and tab.texts(css(".toasts")) == [""]
 }
@@ -69,7 +70,7 @@ test "two tabs can't both hang one determinant, even before they hear of each ot
   tab = open_still()
   other = `{"settings":[{"width":{"frequency":3,"phase":6},"height":{"frequency":4,"phase":40},"depth":{"frequency":7,"phase":0}}]}`
   tab.store(:local, "knots", other, is_heard: false)
-  tab.click(hang)
+  tab.click(hang_it)
   expect collected(tab) == ["65"] and tab.stored(:local, "knots") == other
 }
 
@@ -77,11 +78,7 @@ test "a knot's tile shows that knot" {
   tab = open_with([stevedore(), three_twist()])
   for (number, setting) in [(9, stevedore()), (7, three_twist())] {
     tile = css("[aria-label='Put knot {number} on the dials'] canvas")
-    size = tab.bounding_box(tile).width
-    for point in strand.path(setting).filter(it => it.x.abs() < 0.01 or it.y.abs() < 0.01) {
-      expect tab.color_at(tile, size * (0.5 + 0.376 * point.x), size * (0.5 - 0.376 * point.y)).r
-        > 90
-    }
+    expect thumbnail_shows(tab, tile, setting, brightness: color => color.r)
   }
 }
 
@@ -116,11 +113,9 @@ fn aftermath(control: Str, elsewhere: [Setting], is_heard: Bool) -> List<List<Te
 
 test "a tab that missed another's save does just what it would have done had it heard" {
   set_time_limit(120s)
-  control = each(hang, "Take down knot 7", "Take down knot 9", "Take all down")
-  elsewhere: List<Setting> = each(
-    [setting_of((5, 7, 9), (10, 30, 0)), three_twist(), stevedore()],
-    [stevedore(), three_twist()],
-  )
+  control = each(hang_it, "Take down knot 7", "Take down knot 9", "Take all down")
+  elsewhere: List<Setting> =
+    each([knot_1849(), three_twist(), stevedore()], [stevedore(), three_twist()])
   expect aftermath(control, elsewhere, false) == aftermath(control, elsewhere, true)
 }
 

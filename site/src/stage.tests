@@ -2,7 +2,8 @@ import math { pi, tau }
 import random
 import test_tabs { BrowserTab, TestColor, css, open_blank_tab, open_tab, wait }
 import ./clearance
-import ./samples { setting_of }
+import ./labels { show_working }
+import ./samples { setting_of, starting_65 }
 import ./space { Point }
 import ./tabs { click_on_ring, figures, open_still }
 
@@ -92,7 +93,7 @@ test "the diagram from the side has the depth running from right to left" {
 
   // None of these is in a break, where the string passes under itself.
   for lap in [0.0, 0.3, 0.39, 0.73, 0.99] {
-    point = setting_of((3, 4, 7), (0, 30, 75)).point_at(lap)
+    point = starting_65().point_at(lap)
     expect brightness(tab, Point { ..point, x: -point.z }) > 400
   }
 }
@@ -114,7 +115,7 @@ fn open_on_phone(view: Str) -> BrowserTab {
   tab.set_reduced_motion(true)
   tab.resize(375, 667)
   tab.visit("/")
-  tab.click("How is the determinant worked out?")
+  tab.click(show_working)
   tab.click(view)
   tab.hover(css("h1"))
   wait(50ms)

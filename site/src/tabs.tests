@@ -15,8 +15,8 @@ pub fn open_still(address: Str = "/", browser: Str = "tab") -> BrowserTab {
   tab
 }
 
-pub fn link_to(settings: List<Setting>) -> Text {
-  "/?card={link.write(Sent { settings, design: Design {} })}"
+pub fn link_to(settings: List<Setting>, design: Design = Design {}) -> Text {
+  "/?card={link.write(Sent { settings, design })}"
 }
 
 // Moves the pointer to a dial's ring, at this many degrees clockwise from the top.
@@ -130,12 +130,19 @@ pub fn dial(tab: BrowserTab, setting: Setting) {
   expect on_dials(tab) == setting
 }
 
+pub fn brightest(color: TestColor) -> Int { max(color.r, max(color.g, color.b)) }
+
 // Whether the picture is lit wherever this string crosses the ball's middle lines.
-pub fn thumbnail_shows(tab: BrowserTab, picture: Str, setting: Setting) -> Bool {
+pub fn thumbnail_shows(
+  tab: BrowserTab,
+  picture: Str,
+  setting: Setting,
+  brightness: fn(TestColor) -> Int = brightest,
+) -> Bool {
   size = tab.bounding_box(picture).width
   strand.path(setting).filter(it => it.x.abs() < 0.01 or it.y.abs() < 0.01).all(it => {
     color = tab.color_at(picture, size * (0.5 + 0.376 * it.x), size * (0.5 - 0.376 * it.y))
-    max(color.r, max(color.g, color.b)) > 90
+    brightness(color) > 90
   })
 }
 

@@ -1,7 +1,7 @@
 import ./samples { other_65, rarest, square_knot, starting_65, stevedore, three_twist, tied }
 import ./waves { Setting }
 
-// Undo in the ticket's words, on plain lists. Returns the card, and the knots that gave way.
+// README.md's rule for Undo, on plain lists. Returns the card, and the knots that gave way.
 fn model(before: [Knot], named: [Knot], now: [Knot]) -> (List<Knot>, List<Knot>) {
   later = now.filter(it => not before.has(it))
   var gone = later.filter(it => named.any(back => back.determinant == it.determinant))

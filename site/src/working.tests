@@ -1,6 +1,7 @@
 import test_tabs { BrowserTab, css }
 import ./crossings { laps }
 import ./diagram { Junction }
+import ./labels { show_working }
 import ./lettering { NoInk, written_after }
 import ./paint/pen { Lettering }
 import ./samples { setting_of, stevedore, three_twist }
@@ -9,8 +10,6 @@ import ./waves { Setting }
 import ./tabs { click_on_ring, open_still, open_with }
 
 with test_tabs
-
-const question = "How is the determinant worked out?"
 
 fn table_rows(tab: BrowserTab) -> List<Text> {
   tab.texts(css("tbody td")).chunks(4).list().map(row => row.join(" "))
@@ -24,7 +23,7 @@ fn crossings_from(setting: Setting, side: Side) -> List<Crossing> {
 test "the crossing list is that of the knot on the dials" {
   tab = open_with([three_twist()])
   tab.click("Put knot 7 on the dials")
-  tab.click(question)
+  tab.click(show_working)
   expect tab.texts(css(".views [aria-pressed=true]")) == ["Front"]
   expect table_rows(tab)
     == ["1 2 7 1", "2 4 3 2", "3 4 6 3", "4 1 5 4", "5 7 2 5", "6 4 1 6", "7 5 4 7"]
@@ -33,7 +32,7 @@ test "the crossing list is that of the knot on the dials" {
 test "the crossing list is that of the side that's chosen" {
   tab = open_with([stevedore()])
   tab.click("Put knot 9 on the dials")
-  tab.click(question)
+  tab.click(show_working)
   for (button, side, count) in [
     ("Side", Side.side, 13),
     ("Front", :front, 7),
@@ -89,7 +88,7 @@ test "a crowded diagram leaves numbers out, and doesn't renumber the rest"
 
 test "a string that touches itself has no list" {
   tab = open_still()
-  tab.click(question)
+  tab.click(show_working)
   tab.click("Width frequency 4")
   expect tab.is_visible("A string that touches itself has no crossing list.")
 }

@@ -1,6 +1,7 @@
 import test_tabs { BrowserTab, css }
+import ./labels { hang_it, keep_it, start_searching }
 import ./places
-import ./samples { found_by_depth, setting_of }
+import ./samples { found_by_depth, knot_14641, setting_of, three_twist }
 import ./tabs {
   click_on_ring, figures, has_album, on_dials, open_still, open_with_album, progress,
   save_album_elsewhere,
@@ -8,7 +9,6 @@ import ./tabs {
 
 with test_tabs
 
-const keep_it = "Keep it in the album"
 const find_it = "Turn the depth dial to find 14,641."
 
 fn clue(tab: BrowserTab) -> Text { tab.texts(css("#clue")).join("") }
@@ -35,18 +35,14 @@ test "a hint goes when its place is filled from the card, or by another tab" {
   tab.click("Hint for 14,641")
   click_on_ring(tab, "Depth phase", 138.0)
   expect clue(tab) == find_it
-  if each(true, false) {
-    tab.click("Hang it on the card")
-  } else {
-    save_album_elsewhere(tab, [setting_of((5, 7, 9), (0, 5, 138))])
-  }
+  if each(true, false) { tab.click(hang_it) } else { save_album_elsewhere(tab, [knot_14641()]) }
 
   expect clue(tab) == ""
 }
 
 test "a hint goes for good when a frequency or another phase changes" {
   set_time_limit(120s)
-  tab = open_with_album([], [setting_of((3, 2, 7), (40, 11, 0))])
+  tab = open_with_album([], [three_twist()])
   for (axis, frequency) in [("Width", 5), ("Height", 7), ("Depth", 9)] {
     tab.click("Hint for 14,641")
     tab.click("{axis} frequency {frequency}")
@@ -99,6 +95,5 @@ test "the album can be completed by following its hints" {
 
   tab.reload()
   expect has_album(tab, kept) and progress(tab) == "43 of 43"
-  expect tab.is_disabled("Search for missing knots")
-    and tab.has_text(css("#album"), "Congratulations!")
+  expect tab.is_disabled(start_searching) and tab.has_text(css("#album"), "Congratulations!")
 }
