@@ -7,7 +7,7 @@ import ./paint/pen { Lettering, Spot }
 import ./png
 import ./samples { knot_1849, near_miss, setting_of, square_knot, stevedore, three_twist }
 import ./strand
-import ./tabs { card_picture, color_on_card, link_to, open_still, open_with }
+import ./tabs { card_picture, color_on_card, link_to, open_still, open_with, saved_picture }
 import ./waves
 
 with test_tabs
@@ -147,19 +147,10 @@ test "the saved picture has the paper, the strings and the greeting of the card 
   expect on_paper.all(it => it == berry) and on_strings.all(is_lit)
   expect on_greeting.has(gold) and on_greeting.has(berry)
 
-  tab.click("Save as a picture")
-  expect becomes_true(5s, () => tab.downloads().size == 1)
-  picture = png.decode(tab.downloads()[0].body)
+  picture = png.decode(saved_picture(tab))
   expect paper.map(((x, y)) => picture.color_at(x, y)) == on_paper
   expect strings.map(((x, y)) => picture.color_at(x, y)) == on_strings
   expect greeting.map(((x, y)) => picture.color_at(x, y)) == on_greeting
-}
-
-fn saved_picture(tab: BrowserTab) -> List<u8> {
-  earlier = tab.downloads().size
-  tab.click("Save as a picture")
-  expect becomes_true(5s, () => tab.downloads().size > earlier)
-  tab.downloads()[earlier].body
 }
 
 // Whether the card is the same, pixel for pixel, as in a tab that has only just opened it.

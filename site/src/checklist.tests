@@ -6,7 +6,7 @@ import ./samples {
 }
 import ./tabs {
   card_picture, has_album, has_card, link_to, messages, notices, on_dials, open_still, open_with,
-  open_with_album, progress, save_album_elsewhere, save_elsewhere, thumbnail_shows,
+  progress, save_elsewhere, saved_picture, thumbnail_shows,
 }
 import ./waves { Setting }
 
@@ -28,7 +28,7 @@ fn all_saved(tab: BrowserTab) -> List<(Text, Text?)> {
 }
 
 test "a card's knots are listed in its order and marked, and opening it saves nothing" {
-  tab = open_with_album([three_twist()], [three_twist(), stevedore()])
+  tab = open_with([three_twist()], album: [three_twist(), stevedore()])
   before = all_saved(tab)
   tab.visit(link_to(five_knots()))
   expect entries(tab) == [
@@ -47,7 +47,7 @@ test "a card's knots are listed in its order and marked, and opening it saves no
 
 test "the new knots are kept with the sender's settings, and my own card is left alone" {
   set_time_limit(120s)
-  tab = open_with_album([three_twist()], [three_twist(), stevedore()])
+  tab = open_with([three_twist()], album: [three_twist(), stevedore()])
   tab.type("Greeting", "Joyeux Noël")
   tab.click("Wreath")
   own_design = tab.stored(:local, "design")
@@ -66,15 +66,6 @@ test "the new knots are kept with the sender's settings, and my own card is left
   expect on_dials(tab) == knot_1849() and tab.stored(:local, "design") == own_design
   expect tab.name_of(card_picture)
     == "A card of a wreath with knots whose determinants are 7. Joyeux Noël"
-}
-
-// The browser encodes the picture in real time, while a wait on this still page takes none. So this
-// polls, within the test's time limit.
-fn saved_picture(tab: BrowserTab) -> List<u8> {
-  earlier = tab.downloads().size
-  tab.click("Save as a picture")
-  while tab.downloads().size == earlier { wait(10ms) }
-  tab.downloads()[earlier].body
 }
 
 test "the card's picture is the same whatever the marks are" {
@@ -104,7 +95,7 @@ test "a keep saves the knots of a card that's older than the album, but doesn't 
 }
 
 test "a knot that only shares a determinant with the album's is called neither mine nor new" {
-  tab = open_with_album([], [stevedore(), three_twist()])
+  tab = open_with([], album: [stevedore(), three_twist()])
   tab.visit(link_to([square_knot(), three_twist(), knot_25()]))
   expect entries(tab) == ["9: Same number as yours", "7: You have this knot", "25: New to you"]
   expect tally(tab) == "You already have 1 of these 3 knots."
@@ -149,14 +140,14 @@ test "a link with no knots to show has no checklist" {
 
 test "the marks follow another tab's save" {
   tab = open_still(link_to([three_twist(), stevedore()]))
-  save_album_elsewhere(tab, [stevedore()])
+  save_elsewhere(tab, :album, [stevedore()])
   expect entries(tab) == ["7: New to you", "9: You have this knot"]
 }
 
 test "a keep goes to the newest saved album, and counts just what it added" {
-  tab = open_with_album([], [three_twist()])
+  tab = open_with([], album: [three_twist()])
   tab.visit(link_to([three_twist(), stevedore(), knot_25()]))
-  save_album_elsewhere(tab, [three_twist(), stevedore(), starting_65()], is_heard: false)
+  save_elsewhere(tab, :album, [three_twist(), stevedore(), starting_65()], is_heard: false)
   tab.click(keep_new)
   expect messages(tab) == ["Added 1 knot to your album. ×"]
   expect tally(tab) == "You already have 3 of these 3 knots."
@@ -167,9 +158,9 @@ test "a keep goes to the newest saved album, and counts just what it added" {
 test "a keep never replaces a knot that the tab hadn't heard of, and then saves nothing" {
   tab = open_still(link_to([starting_65()]))
   if each(true, false) {
-    save_album_elsewhere(tab, [other_65()], is_heard: false)
+    save_elsewhere(tab, :album, [other_65()], is_heard: false)
   } else {
-    save_elsewhere(tab, [other_65()], is_heard: false)
+    save_elsewhere(tab, :card, [other_65()], is_heard: false)
   }
 
   before = all_saved(tab)
@@ -217,7 +208,7 @@ test "a keep that the browser won't save is told of, and is saved with a later c
 
 test "each picture is of the sender's setting, and not the album's" {
   set_time_limit(120s)
-  tab = open_with_album([], [square_knot()])
+  tab = open_with([], album: [square_knot()])
   tab.visit(link_to([stevedore(), three_twist()]))
   (first, last) = (css(".entry:first-child canvas"), css(".entry:last-child canvas"))
   expect thumbnail_shows(tab, first, stevedore()) and not thumbnail_shows(tab, first, square_knot())
@@ -226,7 +217,7 @@ test "each picture is of the sender's setting, and not the album's" {
 
 test "on a phone a full card comes first, then the count, and then a list that fits" {
   set_time_limit(120s)
-  tab = open_with_album([], rarest()[..3] + [stevedore()])
+  tab = open_with([], album: rarest()[..3] + [stevedore()])
   tab.visit(link_to(rarest()[..14] + [square_knot()]))
   for width in [320, 390] {
     tab.resize(width, 700)

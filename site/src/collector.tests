@@ -48,7 +48,7 @@ test "the first setting that's tried for an empty card is either kept or too clo
 test "a new knot that finds the card filled by another tab isn't said to be one that you had" {
   tab = open_still()
   tab.set_frame_rate(4)
-  save_elsewhere(tab, rarest(), is_heard: false)
+  save_elsewhere(tab, :card, rarest(), is_heard: false)
   tab.click(start_collecting)
   expect becomes_true(5s, () => tab.is_visible(start_collecting))
   expect collected(tab).size == 15

@@ -1,7 +1,7 @@
 import test_tabs { BrowserTab, becomes_true, css, wait }
 import ./layout
 import ./samples { three_twist }
-import ./tabs { card_picture, color_on_card, open_with }
+import ./tabs { card_picture, color_on_card, open_with, saved_picture }
 
 with test_tabs
 
@@ -57,9 +57,7 @@ test "words that are deleted leave nothing behind" {
 
 test "the card is saved as a PNG of five inches by seven" {
   tab = open_with([three_twist()])
-  tab.click("Save as a picture")
-  expect becomes_true(5s, () => tab.downloads().size == 1)
-  file = tab.downloads()[0]
-  expect file.name == "knots-of-fairy-lights.png"
-  expect file.body.be32(16) == 1500 and file.body.be32(20) == 2100
+  file = saved_picture(tab)
+  expect tab.downloads().map(it => it.name) == ["knots-of-fairy-lights.png"]
+  expect file.be32(16) == 1500 and file.be32(20) == 2100
 }

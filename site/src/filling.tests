@@ -5,8 +5,8 @@ import ./samples {
   knot_1849, near_miss, other_65, setting_of, square_knot, starting_65, stevedore, three_twist,
 }
 import ./tabs {
-  collected, has_album, has_card, link_to, notices, open_still, open_with, open_with_album,
-  place_text, progress, save_album_elsewhere, save_elsewhere, saved_settings,
+  as_saved, collected, has_album, has_card, link_to, notices, open_still, open_with, open_with_text,
+  place_text, progress, save_elsewhere, saved_in,
 }
 import ./waves { Setting }
 
@@ -31,7 +31,7 @@ test "a saved setting that was left off the card fills no place" {
 
 test "a knot that's hung fills an empty place, and leaves a filled one alone" {
   before: List<Setting> = each([], [other_65()])
-  tab = open_with_album([], before)
+  tab = open_with([], album: before)
   tab.click(hang_it)
   expect has_card(tab, [starting_65()]) and has_album(tab, [before.first() else starting_65()])
 }
@@ -42,13 +42,13 @@ test "the knots that Collect hangs fill their places" {
   tab.click(start_collecting)
   expect becomes_true(5s, () => collected(tab).size >= 3)
   tab.click("Stop collecting")
-  expect has_album(tab, saved_settings(tab))
+  expect has_album(tab, saved_in(tab, :card))
 }
 
 test "a take-down loses nothing, even if the tab has missed saves of the card and the album" {
   tab = open_with([three_twist()])
-  save_elsewhere(tab, [three_twist(), stevedore(), starting_65()], is_heard: false)
-  save_album_elsewhere(tab, [other_65()], is_heard: false)
+  save_elsewhere(tab, :card, [three_twist(), stevedore(), starting_65()], is_heard: false)
+  save_elsewhere(tab, :album, [other_65()], is_heard: false)
   tab.click("Take all down")
   expect has_card(tab, []) and has_album(tab, [three_twist(), stevedore(), other_65()])
 }
@@ -67,20 +67,13 @@ test "what couldn't be saved stays in the album, and is saved once there's room"
   expect has_card(tab, []) and has_album(tab, [three_twist(), stevedore(), starting_65()])
 }
 
-fn open_with_text(card: [Setting], album: Str) -> BrowserTab {
-  tab = open_with(card)
-  tab.store(:local, "album", album)
-  tab.reload()
-  tab
-}
-
 test "what can't be read is told of until the album changes, and is then kept aside" {
   set_time_limit(120s)
   (text, words, aside) = each(
     (json.fill(`{"settings":["tinsel",7]}`), "2 album knots couldn't be read.", "album.replaced"),
     (`{"settings":[{"wid`, "Your album couldn't be read.", "album.unread"),
   )
-  tab = open_with_text([three_twist(), stevedore()], text)
+  tab = open_with_text(card: as_saved([three_twist(), stevedore()]), album: text)
   tab.drag("Put knot 7 on the dials", "Take down knot 9")
   expect collected(tab) == ["9", "7"] and progress(tab) == "2 of 43"
   expect notices(tab) == [words] and tab.stored(:local, "album") == text
@@ -92,14 +85,14 @@ test "what can't be read is told of until the album changes, and is then kept as
 
 test "a change to the card alone doesn't end the album's notice" {
   text = json.fill(`{"settings":[?,"tinsel",?]}`, three_twist(), other_65())
-  tab = open_with_text([three_twist()], text)
+  tab = open_with_text(card: as_saved([three_twist()]), album: text)
   for control in ["Take down knot 7", "Undo", hang_it] { tab.click(control) }
   expect notices(tab) == ["1 album knot couldn't be read."] and tab.stored(:local, "album") == text
 }
 
 test "opening a link shows neither the album nor its notice, and fills no place" {
   text = json.fill(`{"settings":[?,"tinsel"]}`, three_twist())
-  tab = open_with_text([], text)
+  tab = open_with_text(card: as_saved([]), album: text)
   tab.visit(link_to([starting_65(), knot_1849()]))
   expect tab.is_visible("A card for you") and not tab.screen().contains("album")
   tab.click("Make your own")

@@ -2,8 +2,8 @@ import test_tabs { BrowserTab, css, wait }
 import ./labels { keep_instead, keep_it }
 import ./samples { other_65, rarest, square_knot, starting_65, stevedore, three_twist, tied }
 import ./tabs {
-  dial, has_album, has_card, messages, on_dials, open_still, open_with, open_with_album, place_text,
-  progress, save_album_elsewhere, save_elsewhere, thumbnail_shows,
+  dial, has_album, has_card, messages, on_dials, open_still, open_with, place_text, progress,
+  save_elsewhere, thumbnail_shows,
 }
 import ./waves { Setting }
 
@@ -27,7 +27,7 @@ test "a new browser's album has 43 empty places, and eight are rare" {
 }
 
 test "a place's picture puts the album's setting on the dials, and not the card's" {
-  tab = open_with_album([starting_65()], [other_65()])
+  tab = open_with([starting_65()], album: [other_65()])
   tab.click("Put the album's 65 on the dials")
   expect on_dials(tab) == other_65() and tab.bounding_box("The string of lights").y > 0.0
 }
@@ -38,15 +38,15 @@ fn shows(tab: BrowserTab, determinant: Int, setting: Setting) -> Bool {
 
 test "a place shows its own setting's picture, and follows it when that's replaced" {
   set_time_limit(120s)
-  tab = open_with_album([], [three_twist(), stevedore()])
+  tab = open_with([], album: [three_twist(), stevedore()])
   expect shows(tab, 7, three_twist()) and shows(tab, 9, stevedore())
   expect not shows(tab, 9, square_knot())
-  save_album_elsewhere(tab, [three_twist(), square_knot()])
+  save_elsewhere(tab, :album, [three_twist(), square_knot()])
   expect shows(tab, 9, square_knot())
 }
 
 test "the album fits a phone" {
-  tab = open_with_album(rarest()[..5], rarest())
+  tab = open_with(rarest()[..5], album: rarest())
   tab.resize(each(320, 390), 700)
   expect not tab.overflows_horizontally(css("html"))
   for it in places.all {
@@ -98,22 +98,22 @@ test "Swap takes the card's knot down with Undo, and leaves the album alone" {
 
 test "Swap works on a full card" {
   set_time_limit(120s)
-  tab = open_with_album(rarest()[..3] + [starting_65()] + rarest()[4..], [other_65()])
+  tab = open_with(rarest()[..3] + [starting_65()] + rarest()[4..], album: [other_65()])
   tab.click("Swap 65")
   expect has_card(tab, rarest()[..3] + [other_65()] + rarest()[4..])
 }
 
 test "Swap goes by the newest card, and takes nothing down if the old knot has gone" {
   elsewhere: List<Setting> = each([three_twist()], [three_twist(), other_65()])
-  tab = open_with_album([starting_65()], [other_65()])
-  save_elsewhere(tab, elsewhere, is_heard: false)
+  tab = open_with([starting_65()], album: [other_65()])
+  save_elsewhere(tab, :card, elsewhere, is_heard: false)
   tab.click("Swap 65")
   expect has_card(tab, [three_twist(), other_65()]) and messages(tab).is_empty()
 }
 
 test "Hang never takes down a knot that the tab hadn't heard of" {
-  tab = open_with_album([], [other_65()])
-  save_elsewhere(tab, [starting_65()], is_heard: false)
+  tab = open_with([], album: [other_65()])
+  save_elsewhere(tab, :card, [starting_65()], is_heard: false)
   tab.click("Hang 65")
   expect has_card(tab, [starting_65()]) and place_text(tab, 65) == "65 Swap"
 }

@@ -6,7 +6,7 @@ import ./samples {
 }
 import ./tabs {
   dial, figures, has_album, has_card, link_to, messages, notices, open_still, open_with,
-  open_with_album, place_text, progress, save_album_elsewhere, save_elsewhere,
+  open_with_text, place_text, progress, save_elsewhere,
 }
 import ./waves { Setting }
 
@@ -47,7 +47,7 @@ test "a knot that isn't clear can't replace one that is" {
 test "another setting can be kept instead, with Undo, and neither changes the card" {
   set_time_limit(120s)
   card = [three_twist(), starting_65(), stevedore()]
-  tab = open_with_album(card, if each(true, false) { card.list() } else { [] })
+  tab = open_with(card, album: if each(true, false) { card.list() } else { [] })
   expect tab.is_disabled(keep_it)
   dial(tab, other_65())
   expect reason(tab) == "Your album's 65 has another setting."
@@ -61,7 +61,7 @@ test "another setting can be kept instead, with Undo, and neither changes the ca
 }
 
 test "Undo is offered for ten seconds" {
-  tab = open_with_album([], [other_65()])
+  tab = open_with([], album: [other_65()])
   tab.set_frame_rate(4)
   tab.click(keep_instead)
   tab.hover(css("h1"))
@@ -72,16 +72,16 @@ test "Undo is offered for ten seconds" {
 }
 
 test "Undo puts the old setting back whatever is there by then, and keeps the other places" {
-  tab = open_with_album([], [other_65()])
+  tab = open_with([], album: [other_65()])
   tab.click(keep_instead)
-  save_album_elsewhere(tab, [third_65(), three_twist()], is_heard: each(true, false))
+  save_elsewhere(tab, :album, [third_65(), three_twist()], is_heard: each(true, false))
   tab.click("Undo")
   expect has_album(tab, [other_65(), three_twist()])
 }
 
 test "Undo brings back the setting that was really replaced, even if the tab hadn't heard of it" {
-  tab = open_with_album([], [other_65()])
-  save_album_elsewhere(tab, [third_65(), three_twist()], is_heard: false)
+  tab = open_with([], album: [other_65()])
+  save_elsewhere(tab, :album, [third_65(), three_twist()], is_heard: false)
   tab.click(keep_instead)
   expect has_album(tab, [starting_65(), three_twist()])
   tab.click("Undo")
@@ -89,8 +89,8 @@ test "Undo brings back the setting that was really replaced, even if the tab had
 }
 
 test "no Undo is offered if another tab had kept that very setting" {
-  tab = open_with_album([], [other_65()])
-  save_album_elsewhere(tab, [starting_65()], is_heard: false)
+  tab = open_with([], album: [other_65()])
+  save_elsewhere(tab, :album, [starting_65()], is_heard: false)
   tab.click(keep_instead)
   expect has_album(tab, [starting_65()]) and messages(tab).is_empty()
 }
@@ -98,9 +98,9 @@ test "no Undo is offered if another tab had kept that very setting" {
 test "a plain Keep never replaces a knot that the tab hadn't heard of" {
   tab = open_still()
   if each(true, false) {
-    save_album_elsewhere(tab, [other_65()], is_heard: false)
+    save_elsewhere(tab, :album, [other_65()], is_heard: false)
   } else {
-    save_elsewhere(tab, [other_65()], is_heard: false)
+    save_elsewhere(tab, :card, [other_65()], is_heard: false)
   }
 
   tab.click(keep_it)
@@ -116,14 +116,12 @@ test "a saved album is judged afresh, and takes a change from a tab that missed 
     starting_65(),
     near_miss(),
   )
-  tab = open_still()
-  tab.store(:local, "album", text)
-  tab.reload()
+  tab = open_with_text(album: text)
   expect tab.texts(css(".filled .number")) == ["7", "65"] and progress(tab) == "2 of 43"
   expect notices(tab) == ["1 album knot couldn't be read."] and tab.is_enabled(keep_instead)
   expect tab.stored(:local, "album") == text
 
-  save_album_elsewhere(tab, [three_twist(), other_65(), stevedore()], is_heard: false)
+  save_elsewhere(tab, :album, [three_twist(), other_65(), stevedore()], is_heard: false)
   dial(tab, knot_25())
   tab.click(keep_it)
   tab.reload()

@@ -3,8 +3,8 @@ import test_tabs { BrowserTab, becomes_true, css, wait }
 import ./labels { hang_it, start_collecting }
 import ./samples { other_65, rarest, starting_65, stevedore, three_twist, tied }
 import ./tabs {
-  collected, has_card, link_to, messages, notices, numbers, open_still, open_with, save_elsewhere,
-  saved_settings,
+  collected, has_card, link_to, messages, notices, numbers, open_still, open_with, open_with_text,
+  save_elsewhere, saved_in,
 }
 
 with test_tabs
@@ -17,7 +17,7 @@ test "Undo brings back a whole card after Collect has filled it, and can be undo
   tab.click("Take all down")
   tab.click(start_collecting)
   expect becomes_true(9s, () => tab.is_visible(start_collecting))
-  found = saved_settings(tab)
+  found = saved_in(tab, :card)
   expect found.size == 15
 
   tab.click("Undo")
@@ -59,7 +59,7 @@ test "on a full card the later knot gives way, even at the front or from another
     tab.drag("Put knot 65 on the dials", css(".sortable-row:first-child .sortable-handle"))
     expect has_card(tab, later_first)
   } else {
-    save_elsewhere(tab, later_first, is_heard: false)
+    save_elsewhere(tab, :card, later_first, is_heard: false)
   }
 
   tab.click("Undo")
@@ -99,15 +99,8 @@ test "knots that come back while another tab is collecting are all kept" {
   tab.click("Undo")
   expect becomes_true(30s, () => other.is_visible(start_collecting))
 
-  card = saved_settings(tab)
+  card = saved_in(tab, :card)
   expect card.size == 15 and card[..3] == mine and has_card(tab, card) and has_card(other, card)
-}
-
-fn open_with_text(text: Str) -> BrowserTab {
-  tab = open_still()
-  tab.store(:local, "knots", text)
-  tab.reload()
-  tab
 }
 
 test "saved settings that can't be read are left off alone, and counted" {
@@ -117,7 +110,7 @@ test "saved settings that can't be read are left off alone, and counted" {
     + ",{too_fast},\"tinsel\","
     + json.encode(starting_65())
     + "]}"
-  tab = open_with_text(text)
+  tab = open_with_text(card: text)
   expect collected(tab) == ["7", "65"] and notices(tab) == ["2 saved knots couldn't be read."]
   expect tab.stored(:local, "knots") == text
 
@@ -128,7 +121,7 @@ test "saved settings that can't be read are left off alone, and counted" {
 
 test "saved text that isn't a list of settings opens a bare card, says so, and is kept aside" {
   text = `{"settings":[{"wid`
-  tab = open_with_text(text)
+  tab = open_with_text(card: text)
   expect collected(tab).is_empty() and notices(tab) == ["Your saved knots couldn't be read."]
   expect tab.stored(:local, "knots") == text
 
@@ -141,7 +134,7 @@ test "saved text that isn't a list of settings opens a bare card, says so, and i
 test "any change to the card ends the notice, and the old text is kept aside" {
   set_time_limit(120s)
   text = json.fill(`{"settings":[?,"tinsel",?]}`, three_twist(), stevedore())
-  tab = open_with_text(text)
+  tab = open_with_text(card: text)
   expect notices(tab) == ["1 saved knot couldn't be read."]
   match each(some(hang_it), some("Take down knot 7"), some("Take all down"), none) {
     some(control) => tab.click(control)
@@ -154,7 +147,7 @@ test "any change to the card ends the notice, and the old text is kept aside" {
 }
 
 test "a card from a link says nothing of this browser's own saved knots" {
-  tab = open_with_text("tinsel")
+  tab = open_with_text(card: "tinsel")
   expect notices(tab) == ["Your saved knots couldn't be read."]
   tab.visit(link_to([three_twist()]))
   expect tab.is_visible("A card for you") and notices(tab).is_empty()

@@ -9,8 +9,8 @@ import ./samples {
   whole_album,
 }
 import ./tabs {
-  collected, on_dials, save_elsewhere, saved_settings, dial, has_album, has_card, in_order, link_to,
-  numbers, open_still, open_with_album, save_album_elsewhere, saved_album,
+  collected, dial, has_album, has_card, in_order, link_to, numbers, on_dials, open_still, open_with,
+  save_elsewhere, saved_in,
 }
 import ./waves { Setting }
 
@@ -61,7 +61,7 @@ test "after a refused keep, the next save has both tabs' knots" {
 
 test "a place that both tabs have filled keeps the saved setting" {
   set_time_limit(120s)
-  tab = open_with_album([knot_25()], [knot_25()])
+  tab = open_with([knot_25()], album: [knot_25()])
   tab.set_storage_full(true)
   tab.click(keep_it)
   tab.set_storage_full(false)
@@ -80,7 +80,7 @@ test "a place that both tabs have filled keeps the saved setting" {
 
 test "after a refused hang, the next go to the card that another tab has saved, if one has" {
   set_time_limit(120s)
-  tab = open_with_album([], [three_twist(), stevedore(), knot_25(), starting_65()])
+  tab = open_with([], album: [three_twist(), stevedore(), knot_25(), starting_65()])
   tab.set_storage_full(true)
   tab.click("Hang 7")
   expect says_unsaved(tab)
@@ -135,7 +135,7 @@ test "after refused words, the next change goes to the words and style that anot
 
 test "a tab that hears of another's card shows it at once, even one that was changed back" {
   set_time_limit(120s)
-  tab = open_with_album([knot_25()], [three_twist(), knot_25()])
+  tab = open_with([knot_25()], album: [three_twist(), knot_25()])
   tab.set_storage_full(true)
   tab.click("Hang 7")
   tab.set_storage_full(false)
@@ -150,7 +150,7 @@ test "a tab that hears of another's card shows it at once, even one that was cha
 
 test "making room by clearing the site's data drops nothing that's waiting to be saved" {
   set_time_limit(120s)
-  tab = open_with_album([knot_25()], [three_twist(), knot_25()])
+  tab = open_with([knot_25()], album: [three_twist(), knot_25()])
   tab.set_storage_full(true)
   tab.click("Hang 7")
   tab.set_storage_full(false)
@@ -161,7 +161,7 @@ test "making room by clearing the site's data drops nothing that's waiting to be
 
 test "a friend's card saves the album's refused knots, but never the refused card" {
   set_time_limit(120s)
-  tab = open_with_album([], [])
+  tab = open_with([], album: [])
   tab.visit(link_to([three_twist()]))
   tab.click("Make your own")
   tab.set_storage_full(true)
@@ -169,8 +169,8 @@ test "a friend's card saves the album's refused knots, but never the refused car
   tab.set_storage_full(false)
   tab.back()
   tab.click(keep_new)
-  expect saved_album(tab) == [three_twist(), starting_65()]
-  expect saved_settings(tab).is_empty() and says_unsaved(tab)
+  expect saved_in(tab, :album) == [three_twist(), starting_65()]
+  expect saved_in(tab, :card).is_empty() and says_unsaved(tab)
 }
 
 // A plain model of what's saved, and of what the tab has once it has caught up.
@@ -204,12 +204,12 @@ fn save_in_other_tab(tab: BrowserTab, edit model: Model, edit rng: Rng) {
 
   is_heard = rng.below(2) == 0
   if next.card != model.saved.card {
-    save_elsewhere(tab, next.card, is_heard: is_heard)
+    save_elsewhere(tab, :card, next.card, is_heard: is_heard)
     model.own.card = next.card
   }
 
   if next.album != model.saved.album {
-    save_album_elsewhere(tab, next.album, is_heard: is_heard)
+    save_elsewhere(tab, :album, next.album, is_heard: is_heard)
     model.own.album = joined(next.album, model.own.album)
   }
 
@@ -261,13 +261,13 @@ fn Kept.sorted(self) -> Kept { Kept { ..self, album: in_order(@album) } }
 
 fn in_storage(tab: BrowserTab) -> Kept {
   design = json.decode<Design>(tab.stored(:local, "design") else `{}`)
-  Kept { card: saved_settings(tab), album: saved_album(tab), design }
+  Kept { card: saved_in(tab, :card), album: saved_in(tab, :album), design }
 }
 
 test "however refusals and another tab's saves fall, a change with room saves both tabs' work" {
   set_time_limit(120s)
   var rng = random.new(each(0..6)), model = Model {}
-  tab = open_with_album([], [])
+  tab = open_with([], album: [])
   tab.set_frame_rate(1)
   for _ in 0..24 {
     if rng.below(5) < 2 {

@@ -2,8 +2,8 @@ import test_tabs { BrowserTab, becomes_true, css, wait }
 import ./labels { start_collecting, start_searching }
 import ./samples { rarest, starting_65, whole_album }
 import ./tabs {
-  collected, has_album, has_card, numbers, on_dials, open_still, open_with, open_with_album,
-  progress, save_album_elsewhere, saved_album,
+  collected, has_album, has_card, numbers, on_dials, open_still, open_with, progress,
+  save_elsewhere, saved_in,
 }
 
 with test_tabs
@@ -25,7 +25,7 @@ test "a search fills empty places from 200 settings, and changes nothing else" {
   tab.click(start_searching)
   expect becomes_true(30s, () => tab.is_visible(start_searching))
 
-  album = saved_album(tab)
+  album = saved_in(tab, :album)
   expect album.size > 15 and has_album(tab, album) and rarest().all(it => album.has(it))
   expect said(tab) == "Tried 200 settings: {album.size - 15} new for the album."
   expect has_card(tab, rarest()) and on_dials(tab) == starting_65() and not tab.is_visible(cheer)
@@ -46,7 +46,7 @@ test "a search ends at Stop, and keeps what it had found" {
 // A plain loop is the commonest knot, and its place is the first.
 test "a search stops when the album is complete" {
   set_time_limit(120s)
-  tab = open_with_album([], whole_album()[1..])
+  tab = open_with([], album: whole_album()[1..])
   tab.set_frame_rate(4)
   tab.click(start_searching)
   expect becomes_true(5s, () => progress(tab) == "43 of 43")
@@ -60,7 +60,7 @@ test "a search doesn't count or replace what another tab has found, even unheard
   set_time_limit(120s)
   tab = open_still()
   tab.set_frame_rate(4)
-  save_album_elsewhere(tab, whole_album(), is_heard: false)
+  save_elsewhere(tab, :album, whole_album(), is_heard: false)
   tab.click(start_searching)
   expect becomes_true(5s, () => tab.is_visible(cheer))
   expect counts(tab).1 == 0 and has_album(tab, whole_album())
@@ -74,7 +74,7 @@ test "two tabs that search while a third collects lose nothing, and count each f
   second.click(start_searching)
   wait(1s)
   for it in [first, second] { it.click("Stop searching") }
-  early = saved_album(first)
+  early = saved_in(first, :album)
   expect early.size == counts(first).1 + counts(second).1
 
   first.click(start_searching)
@@ -82,7 +82,7 @@ test "two tabs that search while a third collects lose nothing, and count each f
   wait(1s)
   first.click("Stop searching")
   third.click("Stop collecting")
-  album = saved_album(first)
+  album = saved_in(first, :album)
   expect early.all(it => album.has(it))
   expect not collected(third).is_empty() and collected(third).all(it => numbers(album).has(it))
   for it in [first, second, third] { expect has_album(it, album) }

@@ -92,7 +92,7 @@ test "a saved setting that was left out doesn't come in when the knots are reord
 
 test "Undo brings back all that was taken down, even a knot that this tab hadn't heard of" {
   tab = open_with([three_twist()])
-  save_elsewhere(tab, [three_twist(), stevedore()], is_heard: false)
+  save_elsewhere(tab, :card, [three_twist(), stevedore()], is_heard: false)
   tab.click("Take all down")
   expect collected(tab).is_empty()
   tab.click("Undo")
@@ -102,7 +102,7 @@ test "Undo brings back all that was taken down, even a knot that this tab hadn't
 // What the page shows after a click, and after Undo if that's offered, when another tab has saved.
 fn aftermath(control: Str, elsewhere: [Setting], is_heard: Bool) -> List<List<Text>> {
   tab = open_with([three_twist(), stevedore()])
-  save_elsewhere(tab, elsewhere, is_heard: is_heard)
+  save_elsewhere(tab, :card, elsewhere, is_heard: is_heard)
   tab.click(control)
   var shown = [collected(tab), tab.texts(css(".toasts"))].list()
   if tab.is_visible("Undo") { tab.click("Undo") }

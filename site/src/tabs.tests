@@ -1,6 +1,6 @@
 // Steps that the page's tests share.
 import json
-import test_tabs { BrowserTab, TestColor, css, open_blank_tab }
+import test_tabs { BrowserTab, TestColor, css, open_blank_tab, wait }
 import ./design { Design }
 import ./link { Sent }
 import ./samples { setting_of, tied }
@@ -38,23 +38,42 @@ pub fn headline(tab: BrowserTab) -> Text { tab.texts(css("#verdict strong")).joi
 // The determinants in the collection, in order.
 pub fn collected(tab: BrowserTab) -> List<Text> { tab.texts(css(".tile .open span")) }
 
+// The two lists of knots that the browser has, each under its own key.
+pub table KnotList | storage_key: Str {
+  card             | "knots"
+  album            | "album"
+}
+
+pub fn as_saved(settings: [Setting]) -> Text {
+  "\{\"settings\":{json.encode<List<Setting>>(settings)}}"
+}
+
 // Saves these settings as another tab would. A tab that's frozen meanwhile doesn't hear of it.
-pub fn save_elsewhere(tab: BrowserTab, settings: [Setting], is_heard: Bool = true) {
-  saved = "\{\"settings\":{json.encode<List<Setting>>(settings)}}"
-  tab.store(:local, "knots", saved, is_heard: is_heard)
+pub fn save_elsewhere(tab: BrowserTab, list: KnotList, settings: [Setting], is_heard: Bool = true) {
+  tab.store(:local, list.storage_key, as_saved(settings), is_heard: is_heard)
 }
 
-// The settings that are saved, in order.
-pub fn saved_settings(tab: BrowserTab) -> List<Setting> {
-  json.parse(tab.stored(:local, "knots") else "").at("settings").decode<List<Setting>>()
+// The settings that are saved. The card's are in its own order, and the album's in their places'.
+pub fn saved_in(tab: BrowserTab, list: KnotList) -> List<Setting> {
+  text = tab.stored(:local, list.storage_key) else ""
+  settings = json.parse(text).at("settings").decode<List<Setting>>()
+  if list == :album { in_order(settings) } else { settings }
 }
 
-// Opens the page in a browser that has these settings saved.
-pub fn open_with(settings: [Setting]) -> BrowserTab {
+// Opens the page in a browser that has this text saved, and nothing under a key that's left out.
+pub fn open_with_text(card: Text? = none, album: Text? = none, design: Text? = none) -> BrowserTab {
   tab = open_still()
-  save_elsewhere(tab, settings)
+  for (name, text) in [("knots", card), ("album", album), ("design", design)] {
+    tab.store(:local, name, text)
+  }
+
   tab.reload()
   tab
+}
+
+// With no album, the card is one that was saved before the page had an album.
+pub fn open_with(card: [Setting], album: List<Setting>? = none) -> BrowserTab {
+  open_with_text(card: as_saved(card), album: album.map(it => as_saved(it)))
 }
 
 pub fn messages(tab: BrowserTab) -> List<Text> { tab.texts(css(".toasts")).filter(it => it != "") }
@@ -67,7 +86,7 @@ pub fn numbers(settings: [Setting]) -> List<Text> {
 
 // Whether the page shows these knots, and has saved these very settings for them.
 pub fn has_card(tab: BrowserTab, settings: [Setting]) -> Bool {
-  collected(tab) == numbers(settings) and saved_settings(tab) == settings
+  collected(tab) == numbers(settings) and saved_in(tab, :card) == settings
 }
 
 // The album's count, which its heading and the link to it have to agree on.
@@ -82,11 +101,6 @@ pub fn place_text(tab: BrowserTab, determinant: Int) -> Text {
   tab.texts(css("#place-{determinant} > :not(.picture)")).join(" ")
 }
 
-// The album's saved settings, in their places' order.
-pub fn saved_album(tab: BrowserTab) -> List<Setting> {
-  in_order(json.parse(tab.stored(:local, "album") else "").at("settings").decode<List<Setting>>())
-}
-
 pub fn in_order(settings: [Setting]) -> List<Setting> {
   settings.sorted_by(it => tied(it).determinant)
 }
@@ -95,20 +109,7 @@ pub fn in_order(settings: [Setting]) -> List<Setting> {
 pub fn has_album(tab: BrowserTab, settings: [Setting]) -> Bool {
   tab.texts(css(".filled .number")) == numbers(in_order(settings))
     and progress(tab) == "{settings.size} of 43"
-    and saved_album(tab) == in_order(settings)
-}
-
-pub fn save_album_elsewhere(tab: BrowserTab, settings: [Setting], is_heard: Bool = true) {
-  saved = "\{\"settings\":{json.encode<List<Setting>>(settings)}}"
-  tab.store(:local, "album", saved, is_heard: is_heard)
-}
-
-pub fn open_with_album(card: [Setting], album: [Setting]) -> BrowserTab {
-  tab = open_still()
-  save_elsewhere(tab, card)
-  save_album_elsewhere(tab, album)
-  tab.reload()
-  tab
+    and saved_in(tab, :album) == in_order(settings)
 }
 
 // The frequencies and phases on the dials.
@@ -152,4 +153,14 @@ pub const card_picture = css("#card-picture")
 pub fn color_on_card(tab: BrowserTab, x: F64, y: F64) -> TestColor {
   scale = tab.bounding_box(card_picture).width / 1500.0
   tab.color_at(card_picture, x * scale, y * scale)
+}
+
+// The browser encodes the picture in real time, while a wait on a still page takes none. So this
+// polls, within the test's time limit.
+pub fn saved_picture(tab: BrowserTab) -> List<u8> {
+  earlier = tab.downloads().size
+  tab.click("Save as a picture")
+  while tab.downloads().size == earlier { wait(10ms) }
+  expect tab.downloads().size == earlier + 1
+  tab.downloads()[earlier].body
 }

@@ -3,8 +3,7 @@ import ./labels { hang_it, keep_it, start_searching }
 import ./places
 import ./samples { found_by_depth, knot_14641, setting_of, three_twist }
 import ./tabs {
-  click_on_ring, figures, has_album, on_dials, open_still, open_with_album, progress,
-  save_album_elsewhere,
+  click_on_ring, figures, has_album, on_dials, open_still, open_with, progress, save_elsewhere,
 }
 
 with test_tabs
@@ -35,14 +34,14 @@ test "a hint goes when its place is filled from the card, or by another tab" {
   tab.click("Hint for 14,641")
   click_on_ring(tab, "Depth phase", 138.0)
   expect clue(tab) == find_it
-  if each(true, false) { tab.click(hang_it) } else { save_album_elsewhere(tab, [knot_14641()]) }
+  if each(true, false) { tab.click(hang_it) } else { save_elsewhere(tab, :album, [knot_14641()]) }
 
   expect clue(tab) == ""
 }
 
 test "a hint goes for good when a frequency or another phase changes" {
   set_time_limit(120s)
-  tab = open_with_album([], [three_twist()])
+  tab = open_with([], album: [three_twist()])
   for (axis, frequency) in [("Width", 5), ("Height", 7), ("Depth", 9)] {
     tab.click("Hint for 14,641")
     tab.click("{axis} frequency {frequency}")
