@@ -1,5 +1,5 @@
 import test_tabs { css, open_blank_tab }
-import ./tabs { open_still, point_on_ring }
+import ./tabs { figures, headline, open_still, point_on_ring }
 
 with test_tabs
 
@@ -11,6 +11,21 @@ test "the keys turn a dial, past the top too" {
   tab.press_in("Depth phase", "ctrl+up")
   expect tab.texts(css(".dial h2 span")) == ["359°", "45°", "76°"]
   expect tab.attribute(css(".height .knob"), "transform") == "rotate(45)"
+}
+
+test "Home and End go to a dial's ends, and Page Up goes on round" {
+  tab = open_still()
+  tab.press_in("Depth phase", "home")
+  expect tab.texts(css(".depth h2 span")) == ["0°"]
+  expect headline(tab) == "The string touches itself."
+
+  tab.press_in("Depth phase", "end")
+  expect tab.texts(css(".depth h2 span")) == ["359°"] and figures(tab) == ["65", "17", "4 mm"]
+  expect headline(tab) == "The determinant is still 65."
+
+  tab.press_in("Depth phase", "pageup")
+  expect tab.texts(css(".depth h2 span")) == ["14°"] and figures(tab) == ["1", "17", "47 mm"]
+  expect headline(tab) == "The knot has changed!"
 }
 
 test "a ring follows the pointer only while it's held" {

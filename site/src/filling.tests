@@ -1,8 +1,9 @@
 import json
-import test_tabs { BrowserTab, becomes_true }
-import ./labels { hang_it, start_collecting }
+import test_tabs { BrowserTab, becomes_true, css }
+import ./labels { hang_it, keep_it, start_collecting }
 import ./samples {
-  knot_1849, near_miss, other_65, setting_of, square_knot, starting_65, stevedore, three_twist,
+  knot_1849, knot_25, near_miss, other_65, setting_of, square_knot, starting_65, stevedore,
+  three_twist,
 }
 import ./tabs {
   as_saved, collected, has_album, has_card, link_to, notices, open_still, open_with, open_with_text,
@@ -97,4 +98,23 @@ test "opening a link shows neither the album nor its notice, and fills no place"
   expect tab.is_visible("A card for you") and not tab.screen().contains("album")
   tab.click("Make your own")
   expect progress(tab) == "1 of 43" and tab.stored(:local, "album") == text
+}
+
+test "the card's notice is above the album's, and each lasts until its own list is saved" {
+  set_time_limit(120s)
+  tab = open_with_text(
+    card: json.fill(`{"settings":[?,?,"tinsel"]}`, three_twist(), stevedore()),
+    album: json.fill(`{"settings":[?,?,?,"tinsel",7]}`, three_twist(), stevedore(), knot_25()),
+  )
+  both: List<Text> = ["1 saved knot couldn't be read.", "2 album knots couldn't be read."]
+  expect notices(tab) == both and progress(tab) == "3 of 43"
+  tops = both.map(it => tab.bounding_box(css(".alert", text: it)).y)
+  expect tops[0] < tops[1]
+
+  tab.click("Berry")
+  expect notices(tab) == both
+  tab.click(keep_it)
+  expect notices(tab) == both[..1] and progress(tab) == "4 of 43"
+  tab.click("Take down knot 7")
+  expect notices(tab).is_empty()
 }

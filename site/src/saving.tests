@@ -10,7 +10,7 @@ import ./samples {
 }
 import ./tabs {
   collected, dial, has_album, has_card, in_order, link_to, numbers, on_dials, open_still, open_with,
-  save_elsewhere, saved_in,
+  save_elsewhere, saved_in, style,
 }
 import ./waves { Setting }
 
@@ -129,8 +129,24 @@ test "after refused words, the next change goes to the words and style that anot
   tab.click("Wreath")
   expect not says_unsaved(tab)
   tab.reload()
-  expect tab.texts(css(".choices [aria-pressed=true]")) == ["Wreath", "Berry", "Festive"]
+  expect style(tab) == ["Wreath", "Berry", "Festive"]
   expect tab.value("Signature") == ""
+}
+
+test "a change of paper alone saves the card, the album and the words that were refused" {
+  set_time_limit(120s)
+  tab = open_still()
+  tab.set_storage_full(true)
+  tab.type("Signature", "Ann")
+  tab.click(hang_it)
+  expect says_unsaved(tab)
+
+  tab.set_storage_full(false)
+  tab.click("Berry")
+  expect not says_unsaved(tab)
+  tab.reload()
+  expect has_card(tab, [starting_65()]) and has_album(tab, [starting_65()])
+  expect tab.value("Signature") == "Ann" and style(tab) == ["Tree", "Berry", "Festive"]
 }
 
 test "a tab that hears of another's card shows it at once, even one that was changed back" {

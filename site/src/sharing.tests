@@ -1,4 +1,5 @@
 import test_tabs { css, open_tab }
+import ./labels { hang_it }
 import ./samples { near_miss, square_knot, stevedore, three_twist }
 import ./tabs { card_picture, link_to, open_still, open_with }
 
@@ -17,6 +18,13 @@ test "a friend who opens the link sees the same card, and keeps their own" {
   expect friend.count(css(".alert")) == 0
   friend.click("Make your own")
   expect friend.is_visible("Your card: 0 of 15") and friend.value("Greeting") == "Happy Holidays"
+}
+
+test "a bare card has no link to send" {
+  tab = open_still()
+  expect tab.is_disabled("Copy a link to send")
+  tab.click(hang_it)
+  expect tab.is_enabled("Copy a link to send")
 }
 
 test "a made-up link can't put a near miss or a repeated determinant on a card" {

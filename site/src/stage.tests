@@ -240,3 +240,20 @@ test "a mouse that's dragged straight up turns the ornament, and so does an arro
   wait(50ms)
   expect diagonal(tab) != before
 }
+
+test "the lights tip no further than a quarter turn, and Lights puts them back" {
+  set_time_limit(120s)
+  tab = open_still()
+  wait(50ms)
+  var pictures = [diagonal(tab)].list()
+  for _ in 1..=15 {
+    tab.press_in(stage, "down")
+    wait(50ms)
+    pictures.push(diagonal(tab))
+  }
+
+  expect pictures[10] != pictures[9] and pictures[11..].all(it => it == pictures[10])
+  tab.click("Lights")
+  wait(50ms)
+  expect diagonal(tab) == pictures[0] and pictures[0] != pictures[10]
+}

@@ -76,6 +76,9 @@ pub fn open_with(card: [Setting], album: List<Setting>? = none) -> BrowserTab {
   open_with_text(card: as_saved(card), album: album.map(it => as_saved(it)))
 }
 
+// The arrangement, the paper and the bulbs that are chosen.
+pub fn style(tab: BrowserTab) -> List<Text> { tab.texts(css(".choices [aria-pressed=true]")) }
+
 pub fn messages(tab: BrowserTab) -> List<Text> { tab.texts(css(".toasts")).filter(it => it != "") }
 
 pub fn notices(tab: BrowserTab) -> List<Text> { tab.texts(css(".alert")) }
