@@ -1,13 +1,13 @@
 import router
 import widgets/toasts
 import ./album
+import ./belongings
 import ./collector { SurpriseButton }
 import ./designer { CardMaker }
 import ./dials { Dials }
 import ./filling
 import ./gallery { Gallery }
 import ./keeper { Clue, Keeper }
-import ./keeping
 import ./paint/pen { Ink, Lettering }
 import ./readout { Readout }
 import ./sharing { Received }
@@ -33,10 +33,10 @@ view Page() {
     if router.query("card") is some(text) {
       <Received text={text}/>
     } else {
-      if keeping.notice is some(notice) {
+      if belongings.card_notice is some(notice) {
         <p class="alert warning notice" role="alert">{notice}</p>
       }
-      if filling.notice is some(notice) {
+      if belongings.album_notice is some(notice) {
         <p class="alert warning notice" role="alert">{notice}</p>
       }
       <Workshop/>

@@ -1,5 +1,6 @@
 // The knots on a friend's card, checked against the album.
 import icons { Icon }
+import ./belongings
 import ./design { Bulbs }
 import ./filling
 import ./knot { Knot }
@@ -9,7 +10,7 @@ import ./shelf { Thumbnail }
 
 pub view Checklist(knots: List<Knot>, bulbs: Bulbs) {
   live colors = lights.colors(bulbs)
-  live standings = knots.map(it => filling.filled.standing(it))
+  live standings = knots.map(it => belongings.album.standing(it))
   live held_count = @standings.count(it => it == :held)
   live total = if knots.size == 1 { "1 knot" } else { "these {knots.size} knots" }
 
@@ -33,7 +34,7 @@ pub view Checklist(knots: List<Knot>, bulbs: Bulbs) {
 }
 
 view Entry(knot: Knot, color: Color) {
-  live standing = filling.filled.standing(knot)
+  live standing = belongings.album.standing(knot)
 
   <li class="entry {@standing.name}">
     <Thumbnail key={color} knot={knot} color={color}/>

@@ -1,6 +1,7 @@
 // The controls that fill the collection from random settings.
 import icons { Icon }
 import random
+import ./belongings
 import ./collection { capacity }
 import ./hunt { Outcome, Tally }
 import ./keeping
@@ -26,7 +27,7 @@ fn try_to_keep(setting: Setting) -> Outcome? {
     none => keeping.hang returned some(:full)
   }
 
-  outcome = hunt.judge(setting, keeping.kept)
+  outcome = hunt.judge(setting, belongings.card)
   :found(new) = outcome else return outcome
   match keeping.hang(new) {
     none => outcome
@@ -40,7 +41,7 @@ action collect() {
   skip if running
 
   var rng = fresh_rng(), so_far = Tally {}
-  while not keeping.kept.is_full() and so_far.tried() < most_tries {
+  while not belongings.card.is_full() and so_far.tried() < most_tries {
     outcome = try_to_keep(hunt.random_setting(edit rng)) else return
     so_far.count(outcome)
     @tally = so_far
@@ -58,7 +59,7 @@ fn clear() {
 
 fn surprise() {
   var rng = fresh_rng()
-  if hunt.surprise(edit rng, keeping.kept, workshop.watch.latest) is some(new) {
+  if hunt.surprise(edit rng, belongings.card, workshop.watch.latest) is some(new) {
     workshop.set(new.setting)
   }
 }
@@ -69,11 +70,11 @@ pub view SurpriseButton() {
 
 pub view Collector() {
   <div class="stack">
-    <h2>"Your knots " <small>"{keeping.kept.knots.size} of {capacity}"</small></h2>
+    <h2>"Your knots " <small>"{belongings.card.knots.size} of {capacity}"</small></h2>
     <div class="row">
       <button
         class="primary"
-        disabled={keeping.kept.is_full() and not collect.running}
+        disabled={belongings.card.is_full() and not collect.running}
         on.click={if collect.running { collect.stop() } else { collect() }}
       >
         if collect.running {
@@ -82,7 +83,7 @@ pub view Collector() {
           <Icon name={icons.wand_sparkles}/>"Collect from random settings"
         }
       </button>
-      <button class="ghost" disabled={keeping.kept.knots.is_empty()} on.click={clear()}>
+      <button class="ghost" disabled={belongings.card.knots.is_empty()} on.click={clear()}>
         "Take all down"
       </button>
     </div>

@@ -1,33 +1,34 @@
 // The card that's being made, and the controls for its words and its style.
+import ./belongings
 import ./card { Card, SaveButton }
 import ./collector { Collector }
 import ./design { Arrangement, Bulbs, Line, Paper, longest_line }
-import ./keeping
 import ./link { Sent }
 import ./sharing { ShareButton }
-import ./styling
 
 fn set_greeting(text: Str) {
   line = Line.of(text) else return
-  styling.change(it => it.greeting = copy line)
+  belongings.change_design(it => it.greeting = copy line)
 }
 
 fn set_signature(text: Str) {
   line = Line.of(text) else return
-  styling.change(it => it.signature = copy line)
+  belongings.change_design(it => it.signature = copy line)
 }
 
 pub view CardMaker() {
   <section class="card-maker" id="card" aria-label="Your card">
     <Collector/>
-    <Card knots={keeping.kept.knots} design={styling.chosen}/>
+    <Card knots={belongings.card.knots} design={belongings.design}/>
     <div class="stack">
       <h2>"Your card"</h2>
       <Words/>
       <Style/>
       <div class="row">
         <SaveButton/>
-        <ShareButton card={Sent { settings: keeping.kept.settings(), design: styling.chosen }}/>
+        <ShareButton
+          card={Sent { settings: belongings.card.settings(), design: belongings.design }}
+        />
       </div>
     </div>
   </section>
@@ -39,7 +40,7 @@ view Words() {
       "Greeting"
       <input
         maxlength={longest_line}
-        value="{styling.chosen.greeting}"
+        value="{belongings.design.greeting}"
         on.input={set_greeting(value)}
       />
     </label>
@@ -48,7 +49,7 @@ view Words() {
       <input
         maxlength={longest_line}
         placeholder="With love from…"
-        value="{styling.chosen.signature}"
+        value="{belongings.design.signature}"
         on.input={set_signature(value)}
       />
     </label>
@@ -60,8 +61,8 @@ view Style() {
     <Choices label="Arrangement">
       for option in Arrangement.all {
         <button
-          aria-pressed={styling.chosen.arrangement == option}
-          on.click={styling.change(it => it.arrangement = option)}
+          aria-pressed={belongings.design.arrangement == option}
+          on.click={belongings.change_design(it => it.arrangement = option)}
         >
           {option.label}
         </button>
@@ -70,8 +71,8 @@ view Style() {
     <Choices label="Paper">
       for option in Paper.all {
         <button
-          aria-pressed={styling.chosen.paper == option}
-          on.click={styling.change(it => it.paper = option)}
+          aria-pressed={belongings.design.paper == option}
+          on.click={belongings.change_design(it => it.paper = option)}
         >
           {option.label}
         </button>
@@ -80,8 +81,8 @@ view Style() {
     <Choices label="Bulbs">
       for option in Bulbs.all {
         <button
-          aria-pressed={styling.chosen.bulbs == option}
-          on.click={styling.change(it => it.bulbs = option)}
+          aria-pressed={belongings.design.bulbs == option}
+          on.click={belongings.change_design(it => it.bulbs = option)}
         >
           {option.label}
         </button>

@@ -54,6 +54,14 @@ test "a take-down loses nothing, even if the tab has missed saves of the card an
   expect has_card(tab, []) and has_album(tab, [three_twist(), stevedore(), other_65()])
 }
 
+test "a knot that Undo hangs is saved in the album again, if that has been cleared" {
+  tab = open_with([three_twist()])
+  tab.click("Take down knot 7")
+  tab.store(:local, "album", none)
+  tab.click("Undo")
+  expect has_card(tab, [three_twist()]) and has_album(tab, [three_twist()])
+}
+
 test "what couldn't be saved stays in the album, and is saved once there's room" {
   tab = open_with([three_twist(), stevedore()])
   tab.set_storage_full(true)

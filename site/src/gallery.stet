@@ -1,5 +1,6 @@
 // The album's places.
 import icons { Icon }
+import ./belongings
 import ./filling
 import ./keeping
 import ./knot { Knot, least_gap }
@@ -29,7 +30,7 @@ pub view Gallery() {
 
 view Pocket(place: Place, color: Color) {
   live number = place.determinant.with_commas()
-  live held = filling.filled.knots.get(place.determinant)
+  live held = belongings.album.knots.get(place.determinant)
 
   // The place takes the focus when its button goes.
   <li
@@ -71,9 +72,9 @@ fn give_hint(place: Place) {
 view Offer(knot: Knot) {
   live number = knot.determinant.with_commas()
 
-  if keeping.kept.has(knot) {
+  if belongings.card.has(knot) {
     <span class="offer hung">"On your card"</span>
-  } else if keeping.kept.refusal(knot) is some(:determinant_taken) {
+  } else if belongings.card.refusal(knot) is some(:determinant_taken) {
     <button class="offer small" aria-label="Swap {@number}" on.click={keeping.swap_in(knot)}>
       <Icon name={icons.arrow_left_right}/>"Swap"
     </button>
@@ -81,7 +82,7 @@ view Offer(knot: Knot) {
     <button
       class="offer small"
       aria-label="Hang {@number}"
-      disabled={keeping.kept.is_full()}
+      disabled={belongings.card.is_full()}
       on.click={keeping.hang(knot)}
     >
       <Icon name={icons.plus}/>"Hang"

@@ -1,13 +1,14 @@
 // The album's controls beside the dials.
 import icons { Icon }
 import ./album
+import ./belongings
 import ./filling
 import ./knot { Knot, least_gap }
 import ./workshop
 
 // What the album has for the determinant that's on the dials.
 live held: Knot? = if workshop.current is some(tied) {
-  filling.filled.knots.get(tied.determinant)
+  belongings.album.knots.get(tied.determinant)
 } else {
   none
 }
@@ -54,7 +55,7 @@ pub view Keeper() {
 
 pub view Clue() {
   live sought = workshop.hinted?.determinant
-  live is_shown = @sought is some(determinant) and not filling.filled.knots.has(determinant)
+  live is_shown = @sought is some(determinant) and not belongings.album.knots.has(determinant)
 
   // It's there even when it's empty, so that a screen reader hears its words arrive.
   <p id="clue" role="status" class={if @is_shown { "clue" } else { "sr-only" }}>

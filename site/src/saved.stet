@@ -29,3 +29,12 @@ fn salvage(entries: [RawJson]) -> Saved {
   settings = entries.filter_map(entry => json.try_decode<Setting>(entry.text()))
   Saved { settings, unreadable: entries.size - settings.size }
 }
+
+// What the page says of a list that it couldn't read, in whole or in part.
+pub fn Saved.notice(self, is_unreadable: Bool, list_name: Str, entry_name: Str) -> Text? {
+  match @unreadable {
+    0 if is_unreadable => "Your {list_name} couldn't be read."
+    0 => none
+    count => "{count.with_noun(entry_name, "{entry_name}s")} couldn't be read."
+  }
+}

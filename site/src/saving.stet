@@ -1,36 +1,40 @@
-// What becomes of a save that the browser refuses. Its slot then holds the unsaved value, and stops
-// taking other tabs' saves, so those are looked for here.
+// Saves a slot, and keeps track of it if the browser refuses. The slot then holds the unsaved
+// value, and stops taking other tabs' saves, so those are looked for here.
+import json { Json }
 import storage
-import ./filling
-import ./keeping
-import ./styling
 
-// Each is named for its slot's key.
-pub type Part = knots | album | design
+// The parts that are saved, each under its slot's key. The album is first, and so is retried first,
+// since a knot has to be in the saved album before it leaves the card.
+pub table Part | storage_key: Str {
+  album        | "album"
+  card         | "knots"
+  design       | "design"
+}
 
 // `seen` is the text that the browser last had. It's newer if it was saved after the refusal.
 data Refused { seen: Text?, is_newer: Bool = false }
 
 var refused = Map<Part, Refused>()
 
-live other_tabs = storage.watch("", on.outside_change: catch_up())
+live other_tabs = storage.watch("", on.outside_change: look_for_newer())
 
-// Call this after each save.
-pub fn note(part: Part, has_failed: Bool) {
-  if has_failed {
-    @refused[part] = Refused { seen: Storage.get(:local, part.name) }
+// The slot's own `change` is no use, as it goes on failing once another tab has saved after a
+// refusal.
+pub fn save<T: Json + Copy + Owned>(part: Part, slot: storage.slot<T>, value: T) {
+  slot.set(value)
+  if slot.has_failed {
+    @refused[part] = Refused { seen: Storage.get(:local, part.storage_key) }
   } else {
     _ = @refused.swap_remove(part)
   }
 }
 
-// The tab may have missed another's save.
-pub fn catch_up() {
-  for part in Part.all {
-    text = Storage.get(:local, part.name)
-    if @refused.get(part) is some(it) and it.seen != text {
-      @refused[part] = Refused { seen: text, is_newer: true }
-    }
+pub fn is_refused(part: Part) -> Bool { @refused.has(part) }
+
+pub fn look_for_newer() {
+  for part in @refused.keys() {
+    text = Storage.get(:local, part.storage_key)
+    if text != @refused[part].seen { @refused[part] = Refused { seen: text, is_newer: true } }
   }
 }
 
@@ -38,12 +42,4 @@ pub fn catch_up() {
 pub fn newer<T: Owned>(part: Part, read: fn(Str) -> T?) -> T? {
   it = try @refused.get(part)
   if it.is_newer { read(try it.seen) } else { none }
-}
-
-// Saves whatever has been refused. Call this after a change, even one that had nothing to save.
-pub fn retry() {
-  // A knot has to be in the saved album before it leaves the card.
-  filling.retry()
-  keeping.retry()
-  styling.retry()
 }

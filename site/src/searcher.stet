@@ -1,5 +1,6 @@
 // The controls that fill the album from random settings.
 import icons { Icon }
+import ./belongings
 import ./collector { fresh_rng }
 import ./filling
 import ./hunt
@@ -12,7 +13,7 @@ data Report { tried: Int = 0, found: Int = 0 }
 
 var report: Report? = none
 
-live is_complete = filling.filled.is_complete()
+live is_complete = belongings.album.is_complete()
 
 action search() {
   skip if running

@@ -2,6 +2,7 @@
 import browser
 import icons { Icon }
 import extra/sortable { Sortable }
+import ./belongings
 import ./collection { capacity }
 import ./keeping
 import ./knot { Knot, least_gap }
@@ -16,8 +17,8 @@ live obstacle: Text? = obstacle_to(workshop.current)
 
 fn obstacle_to(candidate: Knot?) -> Text? {
   tied = candidate else return "A string that touches itself can't go on the card."
-  if keeping.kept.settings().has(tied.setting) { return "This one is on your card." }
-  match try keeping.kept.refusal(tied) {
+  if belongings.card.settings().has(tied.setting) { return "This one is on your card." }
+  match try belongings.card.refusal(tied) {
     :nearly_touches =>
       "It nearly touches itself at the red ring. The card needs a gap of {least_gap} mm."
     :determinant_taken =>
@@ -39,7 +40,7 @@ pub view Hanging(children: view()) {
       </button>
       children()
       <a class="end" href="#card">
-        "Your card: {keeping.kept.knots.size} of {capacity}"<Icon name={icons.arrow_down}/>
+        "Your card: {belongings.card.knots.size} of {capacity}"<Icon name={icons.arrow_down}/>
       </a>
     </div>
     <p class="hint" id="obstacle" role="status">
@@ -49,12 +50,12 @@ pub view Hanging(children: view()) {
 }
 
 pub view Shelf() {
-  if keeping.kept.knots.is_empty() {
+  if belongings.card.knots.is_empty() {
     <p class="empty">"No knots yet. Hang one from the dials, or let the page collect some."</p>
   } else {
     <Sortable
       class="shelf"
-      items={keeping.kept.knots}
+      items={belongings.card.knots}
       id={it => it.setting}
       name={it => "Knot {it.determinant.with_commas()}"}
       label="Your knots"
