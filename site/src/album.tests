@@ -1,5 +1,5 @@
 import ./samples {
-  near_miss, other_65, rarest, setting_of, square_knot, starting_65, stevedore, three_twist, tied,
+  near_miss, other_65, setting_of, square_knot, starting_65, stevedore, three_twist, tied,
 }
 
 test "saved settings are judged afresh, and of two for one place the first stays" {

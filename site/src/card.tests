@@ -1,5 +1,5 @@
 import random
-import test_tabs { BrowserTab, TestColor, becomes_true, wait }
+import test_tabs { BrowserTab, TestColor, wait }
 import ./design
 import ./labels { hang_it }
 import ./lettering { NoInk, Writing, written_after }

@@ -1,8 +1,8 @@
-import test_tabs { BrowserTab, css, wait }
+import test_tabs { BrowserTab, css }
 import ./labels { keep_it, keep_new }
 import ./samples {
-  knot_14641, knot_1849, knot_25, near_miss, other_65, rarest, setting_of, square_knot, starting_65,
-  stevedore, three_twist,
+  knot_14641, knot_1849, knot_25, near_miss, other_65, rarest, square_knot, starting_65, stevedore,
+  three_twist,
 }
 import ./tabs {
   card_picture, has_album, has_card, link_to, messages, notices, on_dials, open_still, open_with,

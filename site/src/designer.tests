@@ -1,4 +1,4 @@
-import test_tabs { BrowserTab, becomes_true, css, wait }
+import test_tabs { BrowserTab, wait }
 import ./layout
 import ./png
 import ./samples { stevedore, three_twist }

@@ -2,7 +2,7 @@ import ./crossings as finding
 import ./samples {
   knot_1849, likely_knot, other_65, setting_of, square_knot, stevedore, three_twist,
 }
-import ./sides { Side, seen_from }
+import ./sides { seen_from }
 import ./waves { Setting, Wave, phase_of }
 
 fn crossings_at(ticks: [(Tick, Tick)]) -> List<Crossing> {

@@ -1,9 +1,8 @@
 import json
-import test_tabs { BrowserTab, becomes_true, css }
+import test_tabs { becomes_true, css }
 import ./labels { hang_it, keep_it, start_collecting }
 import ./samples {
-  knot_1849, knot_25, near_miss, other_65, setting_of, square_knot, starting_65, stevedore,
-  three_twist,
+  knot_1849, knot_25, near_miss, other_65, square_knot, starting_65, stevedore, three_twist,
 }
 import ./tabs {
   as_saved, collected, has_album, has_card, link_to, notices, open_still, open_with, open_with_text,

@@ -1,5 +1,5 @@
 import ./crossings as finding
-import ./samples { setting_of, starting_65 }
+import ./samples { starting_65 }
 
 fn distance(arc: [Point], point: Point) -> F64 {
   arc.map(it => it.distance_to(point)).min() else panic("the arc is empty")

@@ -1,5 +1,5 @@
 import json
-import test_tabs { BrowserTab, becomes_true, css, wait }
+import test_tabs { becomes_true, css, wait }
 import ./labels { hang_it, start_collecting }
 import ./samples { other_65, rarest, starting_65, stevedore, three_twist, tied }
 import ./tabs {

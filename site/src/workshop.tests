@@ -1,7 +1,7 @@
 import test_tabs { BrowserTab, css }
 import ./labels { hang_it, keep_it, start_searching }
 import ./places
-import ./samples { found_by_depth, knot_14641, setting_of, three_twist }
+import ./samples { found_by_depth, knot_14641, three_twist }
 import ./tabs {
   click_on_ring, figures, has_album, on_dials, open_still, open_with, progress, save_elsewhere,
 }

@@ -3,7 +3,7 @@ import browser
 import ../design { Bulbs }
 import ../space { Point }
 import ../strand { Strand }
-import ./pen { Color, Frame, Spot, disc, glow, rgb, stroke, trace, white }
+import ./pen { Color, Frame, disc, glow, rgb, stroke, trace, white }
 
 pub fn colors(bulbs: Bulbs) -> List<Color> {
   hexes = match bulbs {
