@@ -11,7 +11,7 @@ import ./keeper { Clue, Keeper }
 import ./paint/pen { Ink, Lettering }
 import ./readout { Readout }
 import ./sharing { Received }
-import ./shelf { Hanging }
+import ./shelf { HangControls }
 import ./stage { Stage }
 import ./working { Working }
 
@@ -55,7 +55,7 @@ view Workshop() {
       <Dials/>
       <Clue/>
       <Readout/>
-      <Hanging><SurpriseButton/></Hanging>
+      <HangControls><SurpriseButton/></HangControls>
       <Keeper/>
     </div>
   </section>

@@ -14,7 +14,7 @@ live album_slot = storage.slot("album", Saved {}, from_text: read)
 live design_slot = storage.slot("design", Design {})
 
 // What another tab has saved since a refusal wins over this tab's unsaved value. Only the album
-// keeps some of that, in the places that are still empty.
+// takes some of that along, in the places that are still empty.
 live newest_card = saving.newer(:card, read) else @card_slot.value
 live newest_design = saving.newer(:design, json.try_decode<Design>) else @design_slot.value
 

@@ -14,17 +14,17 @@ with test_tabs
 
 fn is_lit(color: TestColor) -> Bool { color.r + color.g + color.b > 150 }
 
-// Places on the string of this setting, in the bauble at this place. They're where it crosses the
+// Spots on the string of this setting, in the bauble in this circle. They're where it crosses the
 // bauble's middle lines, since there it isn't bent.
-fn on_string(place: layout.Place, setting: waves.Setting) -> List<Spot> {
+fn on_string(circle: layout.Circle, setting: waves.Setting) -> List<Spot> {
   points = strand.path(setting).filter(point => point.x.abs() < 0.01 or point.y.abs() < 0.01)
-  scale = 0.8 * place.radius
-  points.map(point => Spot { x: place.x + scale * point.x, y: place.y - scale * point.y })
+  scale = 0.8 * circle.radius
+  points.map(point => Spot { x: circle.x + scale * point.x, y: circle.y - scale * point.y })
 }
 
-// Whether the string of this setting runs through the bauble at this place.
-fn shows(tab: BrowserTab, place: layout.Place, setting: waves.Setting) -> Bool {
-  on_string(place, setting).all(spot => is_lit(color_on_card(tab, spot.x, spot.y)))
+// Whether the string of this setting runs through the bauble in this circle.
+fn shows(tab: BrowserTab, circle: layout.Circle, setting: waves.Setting) -> Bool {
+  on_string(circle, setting).all(spot => is_lit(color_on_card(tab, spot.x, spot.y)))
 }
 
 test "each bauble shows its own knot, and the card follows the collection" {
@@ -32,20 +32,20 @@ test "each bauble shows its own knot, and the card follows the collection" {
   wait(50ms)
   expect tab.name_of(card_picture)
     == "A card of a tree with knots whose determinants are 7, 9. Happy Holidays"
-  places = layout.places(:tree, 2)
-  expect shows(tab, places[0], three_twist()) and not shows(tab, places[0], stevedore())
-  expect shows(tab, places[1], stevedore()) and not shows(tab, places[1], three_twist())
+  circles = layout.baubles(:tree, 2)
+  expect shows(tab, circles[0], three_twist()) and not shows(tab, circles[0], stevedore())
+  expect shows(tab, circles[1], stevedore()) and not shows(tab, circles[1], three_twist())
 
   tab.click("Take down knot 7")
   wait(50ms)
-  expect shows(tab, layout.places(:tree, 1)[0], stevedore())
+  expect shows(tab, layout.baubles(:tree, 1)[0], stevedore())
 }
 
 test "each tag is as long as its own knot's determinant" {
   tab = open_with([three_twist(), setting_of((7, 8, 9), (10, 25, 0))])
   wait(50ms)
-  are_long = layout.places(:tree, 2).map(place => {
-    color = color_on_card(tab, place.x + 82.0, place.y + place.radius - 5.0)
+  are_long = layout.baubles(:tree, 2).map(circle => {
+    color = color_on_card(tab, circle.x + 82.0, circle.y + circle.radius - 5.0)
     color.r > 230 and color.g > 190
   })
 
@@ -55,10 +55,10 @@ test "each tag is as long as its own knot's determinant" {
 test "a tag's figure is dark against its gold" {
   tab = open_with([three_twist()])
   wait(50ms)
-  place = layout.places(:tree, 1)[0]
+  circle = layout.baubles(:tree, 1)[0]
   across = List.filled_by(
     15,
-    i => color_on_card(tab, place.x - 14.0 + 2.0 * F64(i), place.y + place.radius - 5.0),
+    i => color_on_card(tab, circle.x - 14.0 + 2.0 * F64(i), circle.y + circle.radius - 5.0),
   )
   expect across.any(color => color.r > 230) and across.any(color => color.r < 120)
 }
@@ -80,8 +80,9 @@ test "each tag prints its own knot's determinant, at the foot of its bauble"
       "Happy Holidays",
       "3 knots, all provably different: no two have the same determinant.",
     ]
-    for i, place in layout.places(arrangement, 3) {
-      expect written[i].spot.x == place.x and written[i].spot.y.is_near(place.y + place.radius, 5.0)
+    for i, circle in layout.baubles(arrangement, 3) {
+      expect written[i].spot.x == circle.x
+        and written[i].spot.y.is_near(circle.y + circle.radius, 5.0)
     }
   }
 }
@@ -135,8 +136,8 @@ test "the saved picture has the paper, the strings and the greeting of the card 
   wait(50ms)
 
   paper = [(15, 15), (1484, 15), (15, 2084), (1484, 2084)].list()
-  places = layout.places(:tree, 2)
-  strings = [0, 1].flat_map(i => on_string(places[i], settings[i])).map(pixel_at)
+  circles = layout.baubles(:tree, 2)
+  strings = [0, 1].flat_map(i => on_string(circles[i], settings[i])).map(pixel_at)
   greeting = List.filled_by(40, i => (600 + 7 * i, 1850))
 
   // The page is read first, since saving might spoil its canvas too.

@@ -6,7 +6,7 @@ import ./filling
 import ./knot { Knot }
 import ./paint/lights
 import ./paint/pen { Color }
-import ./shelf { Thumbnail }
+import ./thumbnail { Thumbnail }
 
 pub view Checklist(knots: List<Knot>, bulbs: Bulbs) {
   live colors = lights.colors(bulbs)

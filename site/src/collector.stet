@@ -1,10 +1,9 @@
 // The controls that fill the collection from random settings.
 import icons { Icon }
-import random
 import ./belongings
 import ./collection { capacity }
+import ./hanging
 import ./hunt { Outcome, Tally }
-import ./keeping
 import ./shelf { Shelf }
 import ./waves { Setting }
 import ./workshop
@@ -14,22 +13,20 @@ const most_tries = 2000
 
 var tally: Tally? = none
 
-pub fn fresh_rng() -> random.Rng { random.new(Random.bytes(8).load_le64(0)) }
-
 // Returns none if there's no room. Another tab may have changed the card since this one last heard.
-fn try_to_keep(setting: Setting) -> Outcome? {
+fn try_to_hang(setting: Setting) -> Outcome? {
   // The tally gives only a reason that the judge or the card gave, and what it calls kept was hung.
   claim match result {
-    some(:found(_)) => keeping.hang returned none
+    some(:found(_)) => hanging.hang returned none
     some(:too_close) =>
-      hunt.judge returned :too_close or keeping.hang returned some(:nearly_touches)
-    some(:not_new) => hunt.judge returned :not_new or keeping.hang returned some(:determinant_taken)
-    none => keeping.hang returned some(:full)
+      hunt.judge returned :too_close or hanging.hang returned some(:nearly_touches)
+    some(:not_new) => hunt.judge returned :not_new or hanging.hang returned some(:determinant_taken)
+    none => hanging.hang returned some(:full)
   }
 
   outcome = hunt.judge(setting, belongings.card)
   :found(new) = outcome else return outcome
-  match keeping.hang(new) {
+  match hanging.hang(new) {
     none => outcome
     some(:nearly_touches) => :too_close
     some(:determinant_taken) => :not_new
@@ -40,9 +37,9 @@ fn try_to_keep(setting: Setting) -> Outcome? {
 action collect() {
   skip if running
 
-  var rng = fresh_rng(), so_far = Tally {}
+  var rng = hunt.fresh_rng(), so_far = Tally {}
   while not belongings.card.is_full() and so_far.tried() < most_tries {
-    outcome = try_to_keep(hunt.random_setting(edit rng)) else return
+    outcome = try_to_hang(hunt.random_setting(edit rng)) else return
     so_far.count(outcome)
     @tally = so_far
 
@@ -54,11 +51,11 @@ action collect() {
 fn clear() {
   collect.stop()
   @tally = none
-  keeping.clear()
+  hanging.clear()
 }
 
 fn surprise() {
-  var rng = fresh_rng()
+  var rng = hunt.fresh_rng()
   if hunt.surprise(edit rng, belongings.card, workshop.watch.latest) is some(new) {
     workshop.set(new.setting)
   }

@@ -41,11 +41,11 @@ test "the picture is painted again for other paper or other bulbs" {
   corner = color_on_card(tab, 15.0, 15.0)
   expect (corner.r, corner.g, corner.b) == (0x45, 0x0f, 0x22)
 
-  place = layout.places(:tree, 1)[0]
-  festive = color_on_card(tab, place.x + place.radius, place.y)
+  circle = layout.baubles(:tree, 1)[0]
+  festive = color_on_card(tab, circle.x + circle.radius, circle.y)
   tab.click("Frost")
   wait(50ms)
-  frost = color_on_card(tab, place.x + place.radius, place.y)
+  frost = color_on_card(tab, circle.x + circle.radius, circle.y)
   expect festive.r > festive.b and frost.b > frost.r
 }
 

@@ -2,13 +2,13 @@
 import icons { Icon }
 import ./belongings
 import ./filling
-import ./keeping
+import ./hanging
 import ./knot { Knot, least_gap }
 import ./paint/lights
 import ./paint/pen { Color }
 import ./places { Place }
 import ./searcher { Searcher }
-import ./shelf { Thumbnail, put_on_dials }
+import ./thumbnail { Thumbnail }
 import ./workshop
 
 const colors = lights.colors(:festive)
@@ -44,7 +44,7 @@ view Pocket(place: Place, color: Color) {
       <button
         class="plain picture"
         aria-label="Put the album's {@number} on the dials"
-        on.click={put_on_dials(knot)}
+        on.click={workshop.put_on_dials(knot)}
       >
         <Thumbnail key={knot.setting} knot={knot} color={color}/>
       </button>
@@ -75,7 +75,7 @@ view Offer(knot: Knot) {
   if belongings.card.has(knot) {
     <span class="offer hung">"On your card"</span>
   } else if belongings.card.refusal(knot) is some(:determinant_taken) {
-    <button class="offer small" aria-label="Swap {@number}" on.click={keeping.swap_in(knot)}>
+    <button class="offer small" aria-label="Swap {@number}" on.click={hanging.swap_in(knot)}>
       <Icon name={icons.arrow_left_right}/>"Swap"
     </button>
   } else {
@@ -83,7 +83,7 @@ view Offer(knot: Knot) {
       class="offer small"
       aria-label="Hang {@number}"
       disabled={belongings.card.is_full()}
-      on.click={keeping.hang(knot)}
+      on.click={hanging.hang(knot)}
     >
       <Icon name={icons.plus}/>"Hang"
     </button>

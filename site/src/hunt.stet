@@ -47,6 +47,9 @@ pub fn judge(setting: Setting, collection: Collection) -> Outcome {
   }
 }
 
+// The rules here are handed their random numbers, so that a test can choose the seed.
+pub fn fresh_rng() -> Rng { random.new(Random.bytes(8).load_le64(0)) }
+
 // The frequencies have no factor in common, since those strings always touch. The fastest goes to
 // the depth, which gives the clearest picture from the front.
 pub fn random_setting(edit rng: Rng) -> Setting {

@@ -11,10 +11,10 @@ pub const middle = width / 2.0
 // The words go below this.
 pub const picture_bottom = 1690.0
 
-pub data Place { x: F64, y: F64, radius: F64 }
+pub data Circle { x: F64, y: F64, radius: F64 }
 
-// A place for each knot, in reading order.
-pub fn places(arrangement: Arrangement, count: Size) -> List<Place> {
+// Where each knot's bauble goes, in reading order.
+pub fn baubles(arrangement: Arrangement, count: Size) -> List<Circle> {
   match arrangement {
     :tree => on_tree(count)
     :wreath => on_wreath(count)
@@ -34,17 +34,17 @@ fn tree_rows(count: Size) -> List<Int> {
   List.filled_by(rows, row => if row < rows - missing { row + 1 } else { row })
 }
 
-fn on_tree(count: Size) -> List<Place> {
+fn on_tree(count: Size) -> List<Circle> {
   rows = tree_rows(count)
 
   // A few baubles hang in the middle of the tree, at the size that three rows would have.
   slots = max(rows.size, 3)
   cell = (tree_bottom - tree_top) / F64(slots)
-  var found = List<Place>()
+  var found = List<Circle>()
   for row, size in rows {
     y = tree_top + cell * (F64(row) + F64(slots - rows.size + 1) / 2.0)
     for column in 0..size {
-      found.push(Place {
+      found.push(Circle {
         x: middle + 0.96 * cell * from_center(column, size),
         y,
         radius: 0.44 * cell,
@@ -55,16 +55,16 @@ fn on_tree(count: Size) -> List<Place> {
   found
 }
 
-pub const wreath = Place { x: middle, y: 900.0, radius: 530.0 }
+pub const wreath = Circle { x: middle, y: 900.0, radius: 530.0 }
 
 // The first knot is the centerpiece, and the rest go round it from the top.
-fn on_wreath(count: Size) -> List<Place> {
+fn on_wreath(count: Size) -> List<Circle> {
   around = F64(max(count - 1, 2))
   radius = min(0.94 * wreath.radius * (pi / around).sin(), 150.0)
   List.filled_by(count, i => {
-    if i == 0 { return Place { ..wreath, radius: 290.0 } }
+    if i == 0 { return Circle { ..wreath, radius: 290.0 } }
     angle = tau * F64(i - 1) / F64(count - 1)
-    Place {
+    Circle {
       x: wreath.x + wreath.radius * angle.sin(),
       y: wreath.y - wreath.radius * angle.cos(),
       radius,
@@ -88,13 +88,13 @@ pub fn swags(count: Size) -> List<Swag> {
   })
 }
 
-fn on_garland(count: Size) -> List<Place> {
+fn on_garland(count: Size) -> List<Circle> {
   ropes = swags(count)
   radius = min(0.37 * garland_height / F64(ropes.size), 420.0)
   cell = (width - 160.0) / F64(ropes.size)
   ropes.flat_map(rope => List.filled_by(rope.count, column => {
     x = middle + cell * from_center(column, rope.count)
-    Place { x, y: rope.height_at(x) + 1.4 * radius, radius }
+    Circle { x, y: rope.height_at(x) + 1.4 * radius, radius }
   }))
 }
 

@@ -1,4 +1,4 @@
-// The knots as the browser keeps them.
+// The knots as the browser saves them.
 import json { Json, RawJson }
 import ./waves { Setting }
 

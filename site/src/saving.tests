@@ -190,15 +190,15 @@ test "a friend's card saves the album's refused knots, but never the refused car
 }
 
 // A plain model of what's saved, and of what the tab has once it has caught up.
-data Kept { card: List<Setting> = [], album: List<Setting> = [], design: Design = Design {} }
-data Model { saved: Kept = Kept {}, own: Kept = Kept {} }
+data Belongings { card: List<Setting> = [], album: List<Setting> = [], design: Design = Design {} }
+data Model { saved: Belongings = Belongings {}, own: Belongings = Belongings {} }
 
 // The first settings, and then each of the others whose determinant is new.
 fn joined(first: [Setting], others: [Setting]) -> List<Setting> {
   first + others.filter(it => first.all(held => tied(held).determinant != tied(it).determinant))
 }
 
-fn Kept.hang(edit self, setting: Setting) {
+fn Belongings.hang(edit self, setting: Setting) {
   @card = joined(@card, [setting])
   @album = joined(@album, @card)
 }
@@ -238,7 +238,7 @@ fn save_in_other_tab(tab: BrowserTab, edit model: Model, edit rng: Rng) {
 }
 
 // Returns false if the page offered no button for the change that was drawn.
-fn change_in_this_tab(tab: BrowserTab, edit own: Kept, edit rng: Rng) -> Bool {
+fn change_in_this_tab(tab: BrowserTab, edit own: Belongings, edit rng: Rng) -> Bool {
   kind = rng.below(4)
   if kind == 0 {
     own.design.paper = rng.choice(Paper.all) else never
@@ -273,11 +273,11 @@ fn change_in_this_tab(tab: BrowserTab, edit own: Kept, edit rng: Rng) -> Bool {
   true
 }
 
-fn Kept.sorted(self) -> Kept { Kept { ..self, album: in_order(@album) } }
+fn Belongings.sorted(self) -> Belongings { Belongings { ..self, album: in_order(@album) } }
 
-fn in_storage(tab: BrowserTab) -> Kept {
+fn in_storage(tab: BrowserTab) -> Belongings {
   design = json.decode<Design>(tab.stored(:local, "design") else `{}`)
-  Kept { card: saved_in(tab, :card), album: saved_in(tab, :album), design }
+  Belongings { card: saved_in(tab, :card), album: saved_in(tab, :album), design }
 }
 
 test "however refusals and another tab's saves fall, a change with room saves both tabs' work" {

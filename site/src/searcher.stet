@@ -1,7 +1,6 @@
 // The controls that fill the album from random settings.
 import icons { Icon }
 import ./belongings
-import ./collector { fresh_rng }
 import ./filling
 import ./hunt
 import ./knot
@@ -18,7 +17,7 @@ live is_complete = belongings.album.is_complete()
 action search() {
   skip if running
 
-  var rng = fresh_rng(), so_far = Report {}
+  var rng = hunt.fresh_rng(), so_far = Report {}
   while so_far.tried < tries and not @is_complete {
     is_new = knot.tie(hunt.random_setting(edit rng)) is some(tied) and filling.keep(tied)
     so_far = Report { tried: so_far.tried + 1, found: so_far.found + Int(is_new) }

@@ -31,8 +31,6 @@
   font: 1.05rem var(--font-heading);
 }
 
-canvas { width: 100%; height: auto }
-
 .remove {
   position: absolute;
   inset: 0 0 auto auto;

@@ -1,16 +1,12 @@
 // The list of collected knots, and the button that adds to it.
-import browser
 import icons { Icon }
 import extra/sortable { Sortable }
 import ./belongings
 import ./collection { capacity }
-import ./keeping
+import ./hanging
 import ./knot { Knot, least_gap }
-import ./paint/bauble
-import ./paint/pen { Color, Spot, gold }
+import ./thumbnail { Thumbnail }
 import ./workshop
-
-const thumbnail_size = 200.0
 
 // Why the knot on the dials can't be hung, or none if it can.
 live obstacle: Text? = obstacle_to(workshop.current)
@@ -28,13 +24,13 @@ fn obstacle_to(candidate: Knot?) -> Text? {
 }
 
 // The children are more buttons for the same row.
-pub view Hanging(children: view()) {
+pub view HangControls(children: view()) {
   <div class="hanging">
     <div class="row">
       <button
         class="primary"
         disabled={@obstacle is not none}
-        on.click={if workshop.current is some(tied) { keeping.hang(tied) }}
+        on.click={if workshop.current is some(tied) { hanging.hang(tied) }}
       >
         <Icon name={icons.plus}/>"Hang it on the card"
       </button>
@@ -60,7 +56,7 @@ pub view Shelf() {
       name={it => "Knot {it.determinant.with_commas()}"}
       label="Your knots"
       flow={:across}
-      on.move={keeping.reorder(value)}
+      on.move={hanging.reorder(value)}
     >
       view row(it) { <Tile knot={it}/> }
     </Sortable>
@@ -74,7 +70,7 @@ view Tile(knot: Knot) {
     <button
       class="plain open"
       aria-label="Put knot {@number} on the dials"
-      on.click={put_on_dials(knot)}
+      on.click={workshop.put_on_dials(knot)}
     >
       <Thumbnail knot={knot}/>
       <span>{@number}</span>
@@ -82,35 +78,9 @@ view Tile(knot: Knot) {
     <button
       class="plain remove"
       aria-label="Take down knot {@number}"
-      on.click={keeping.take_down(knot)}
+      on.click={hanging.take_down(knot)}
     >
       <Icon name={icons.x}/>
     </button>
   </div>
-}
-
-pub fn put_on_dials(knot: Knot) {
-  workshop.set(knot.setting)
-  Window.scroll_to("top")
-}
-
-// It keeps the knot that it was first given, so give it a key if that can change.
-pub view Thumbnail(knot: Knot, color: Color = gold) {
-  <canvas
-    width={thumbnail_size}
-    height={thumbnail_size}
-    aria-hidden="true"
-    on.mount={keep_painted(element, knot, color)}
-  ></canvas>
-}
-
-fn keep_painted(canvas: HTMLCanvasElement, knot: Knot, color: Color) {
-  paint_thumbnail(canvas, knot, color)
-  canvas.on_contextrestored(_ => paint_thumbnail(canvas, knot, color))
-}
-
-fn paint_thumbnail(canvas: HTMLCanvasElement, knot: Knot, color: Color) {
-  pen = canvas.get_context("2d") else return
-  middle = thumbnail_size / 2.0
-  bauble.paint(pen, knot.setting, Spot { x: middle, y: middle }, 0.94 * middle, color)
 }

@@ -32,31 +32,31 @@ test "a touch is no knot, so the next knot is compared with the one before it" {
   expect watch.verdict == some(:different(65, 25))
 }
 
-// So few places that a gesture often stays where it is, touches, or keeps its determinant.
-table Place | phase: Phase | determinant: Int? {
-  low       | 96           | 65
-  under     | 97           | 65
-  over      | 98           | 25
-  high      | 119          | 25
-  touching  | 120          | none
+// So few stops that a gesture often stays where it is, touches, or keeps its determinant.
+table Stop | phase: Phase | determinant: Int? {
+  low      | 96           | 65
+  under    | 97           | 65
+  over     | 98           | 25
+  high     | 119          | 25
+  touching | 120          | none
 }
 
 test "after any gestures, the verdict tells of the last one that reached another knot" (
-  gestures: List<List<Place>>,
+  gestures: List<List<Stop>>,
 ) {
-  var watch = Watch(tied(at_depth(96))), place = Place.low, known = 65
+  var watch = Watch(tied(at_depth(96))), stop = Stop.low, known = 65
   var expected: Verdict? = none
   for gesture in gestures {
     var change: Verdict? = none
     for step, next in gesture {
       watch.move_to(at_depth(next.phase), is_same_gesture: step > 0)
-      if next != place and next.determinant is some(value) {
+      if next != stop and next.determinant is some(value) {
         if value != known { change = :different(known, value) }
         expected = change else Verdict.undecided(value)
         known = value
       }
 
-      place = next
+      stop = next
       expect watch.verdict == expected
     }
   }

@@ -1,7 +1,7 @@
 // The state of the dials.
 import ./clearance
 import ./crossings
-import ./knot
+import ./knot { Knot }
 import ./places { Place }
 import ./sides { Side, seen_from }
 import ./watch { Watch }
@@ -33,6 +33,12 @@ pub fn read_from(chosen: Side?) { @side = chosen }
 pub fn set(chosen: Setting, is_same_gesture: Bool = false) {
   @watch.move_to(chosen, is_same_gesture: is_same_gesture)
   if @hinted is some(place) and not place.hint_reaches(chosen) { @hinted = none }
+}
+
+// For the lists of knots, which are further down the page.
+pub fn put_on_dials(chosen: Knot) {
+  set(chosen.setting)
+  Window.scroll_to("top")
 }
 
 pub fn follow_hint(place: Place) {

@@ -3,7 +3,7 @@ import browser
 import random { Rng }
 import ../design { Arrangement, Design }
 import ../knot { Knot }
-import ../layout { Place, height, middle, width }
+import ../layout { Circle, height, middle, width }
 import ./bauble
 import ./greenery
 import ./lights
@@ -21,37 +21,37 @@ pub fn picture(pen: CanvasRenderingContext2D, knots: [Knot], design: Design) {
   glow(pen, Spot { x: middle, y: 850.0 }, 850.0, paper.toward(gold, 0.3), 0.6)
   snow(pen, edit rng)
 
-  places = layout.places(design.arrangement, knots.size)
+  circles = layout.baubles(design.arrangement, knots.size)
   match design.arrangement {
     :tree => greenery.tree(pen, edit rng)
     :wreath => greenery.wreath(pen, edit rng)
     :garland => for rope in layout.swags(knots.size) { greenery.swag(pen, edit rng, rope) }
   }
 
-  baubles(pen, knots, places, design)
+  baubles(pen, knots, circles, design)
   pen.fill_style = paper.css()
   pen.fill_rect(0, words_top, width, height - words_top)
 }
 
-fn baubles(pen: CanvasRenderingContext2D, knots: [Knot], places: [Place], design: Design) {
+fn baubles(pen: CanvasRenderingContext2D, knots: [Knot], circles: [Circle], design: Design) {
   colors = lights.colors(design.bulbs)
-  for i, place in places {
-    glow(pen, Spot { x: place.x, y: place.y }, 1.7 * place.radius, colors[i % colors.size], 1.0)
+  for i, circle in circles {
+    glow(pen, Spot { x: circle.x, y: circle.y }, 1.7 * circle.radius, colors[i % colors.size], 1.0)
   }
 
   fade_out(pen, rgb(design.paper.color))
-  for i, place in places {
-    hanger(pen, place, design.arrangement)
+  for i, circle in circles {
+    hanger(pen, circle, design.arrangement)
     bauble.paint(
       pen,
       knots[i].setting,
-      Spot { x: place.x, y: place.y },
-      place.radius,
+      Spot { x: circle.x, y: circle.y },
+      circle.radius,
       colors[i % colors.size],
     )
   }
 
-  for i, place in places { tag(pen, place, knots[i].determinant) }
+  for i, circle in circles { tag(pen, circle, knots[i].determinant) }
 }
 
 // The words go on bare paper, so the light has to die away above them.
@@ -102,34 +102,34 @@ fn snow(pen: CanvasRenderingContext2D, edit rng: Rng) {
 }
 
 // The cap on top of a bauble, and its thread if it hangs from a garland.
-fn hanger(pen: CanvasRenderingContext2D, place: Place, arrangement: Arrangement) {
-  top = Spot { x: place.x, y: place.y - place.radius }
+fn hanger(pen: CanvasRenderingContext2D, circle: Circle, arrangement: Arrangement) {
+  top = Spot { x: circle.x, y: circle.y - circle.radius }
   if arrangement == :garland {
-    trace(pen, [top, Spot { ..top, y: top.y - 0.4 * place.radius }])
+    trace(pen, [top, Spot { ..top, y: top.y - 0.4 * circle.radius }])
     stroke(pen, 3.0, gold.css())
   }
 
   pen.fill_style = gold.css()
   pen.fill_rect(
-    top.x - 0.13 * place.radius,
-    top.y - 0.11 * place.radius,
-    0.26 * place.radius,
-    0.2 * place.radius,
+    top.x - 0.13 * circle.radius,
+    top.y - 0.11 * circle.radius,
+    0.26 * circle.radius,
+    0.2 * circle.radius,
   )
 }
 
-fn tag(pen: CanvasRenderingContext2D, place: Place, determinant: Int) {
-  size = (0.27 * place.radius).clamp(32.0, 52.0)
+fn tag(pen: CanvasRenderingContext2D, circle: Circle, determinant: Int) {
+  size = (0.27 * circle.radius).clamp(32.0, 52.0)
   text = determinant.with_commas()
-  y = place.y + place.radius - 0.1 * size
+  y = circle.y + circle.radius - 0.1 * size
   pen.font = "600 {size}px {serif}"
   reach = pen.measure_text(text).width / 2.0 + 0.5 * size
   pen.begin_path()
-  pen.round_rect(place.x - reach, y - 0.62 * size, 2.0 * reach, 1.24 * size, 0.62 * size)
+  pen.round_rect(circle.x - reach, y - 0.62 * size, 2.0 * reach, 1.24 * size, 0.62 * size)
   pen.fill_style = gold.css()
   pen.fill()
   pen.text_align = :center
   pen.text_baseline = :middle
   pen.fill_style = "#2a1c05"
-  Lettering.write(pen, text, Spot { x: place.x, y: y + 0.06 * size })
+  Lettering.write(pen, text, Spot { x: circle.x, y: y + 0.06 * size })
 }
