@@ -9,6 +9,10 @@ pub table Side | label: Str | turn: Turn {
   top          | "Top"      | Turn { yaw: 0.0, pitch: 90.0 }
 }
 
+// How the ornament is shown: flat from a side if there's one, and otherwise as lights, at the turn
+// that they were last given.
+pub data Pose { free_turn: Turn, side: Side? }
+
 // The setting that looks from the front just as this one does from that side.
 pub fn seen_from(setting: Setting, side: Side) -> Setting {
   match side {

@@ -2,30 +2,24 @@
 import browser
 import extra/gestures
 import ./diagram
+import ./finger { Hand, Shift }
 import ./flat { Flat }
 import ./paint/stage as picture { Shot }
 import ./scene { Scene, sway }
-import ./sides { Side }
+import ./sides { Pose, Side }
 import ./space { Turn }
 import ./workshop
 
 // Dragging right across the picture turns the ornament this many degrees.
 const degrees_across = 180.0
 
-// By the time that a finger has gone this many pixels, Chromium has decided whether it's scrolling.
-const scroll_slack = 16.0
-
 const first_turn = Turn { yaw: 2.0, pitch: 2.0 }
-
-// A finger or a pen may be about to scroll the page. So its motion is held back, in pixels, until
-// it's plainly going sideways or is lifted. The turn and the side are those that it landed on.
-data Touch { turn: Turn, side: Side?, right: F64 = 0.0, down: F64 = 0.0, is_turning: Bool = false }
 
 var free_turn = first_turn
 var is_on_screen = true
 var is_wiped = false
 var pointers = gestures.Pointers.new()
-var touch: Touch? = none
+var hand = Hand()
 
 live turn = workshop.side?.turn else @free_turn
 
@@ -56,40 +50,34 @@ fn show_lights() {
   workshop.read_from(none)
 }
 
+fn turn_by_pixels(shift: Shift, event: PointerEvent) {
+  turn_by(shift.right / event.width, shift.down / event.width)
+}
+
 fn press(event: PointerEvent) {
   @pointers.press(event)
-  if @touch is none and (event.touch or event.pen) {
-    @touch = Touch { turn: @free_turn, side: workshop.side }
+  if event.touch or event.pen {
+    @hand.land(Pose { free_turn: @free_turn, side: workshop.side })
   }
 }
 
 fn drag(event: PointerEvent) {
   motion = @pointers.move(event) else return
-  if @touch is some(held) and not held.is_turning {
-    (right, down) = (held.right + motion.dx, held.down + motion.dy)
-    is_turning = right.abs() > max(down.abs(), scroll_slack)
-    @touch = Touch { ..held, right, down, is_turning }
-    if is_turning { turn_by(right / event.width, down / event.width) }
-  } else {
-    turn_by(motion.dx / event.width, motion.dy / event.width)
-  }
+  shift = @hand.move(Shift { right: motion.dx, down: motion.dy }) else return
+  turn_by_pixels(shift, event)
 }
 
 fn lift(event: PointerEvent) {
   @pointers.lift(event)
   if @pointers.count() > 0 { return }
-  if @touch.take() is some(held) and not held.is_turning and (held.right, held.down) != (0.0, 0.0) {
-    turn_by(held.right / event.width, held.down / event.width)
-  }
+  if @hand.lift() is some(shift) { turn_by_pixels(shift, event) }
 }
 
-// The browser has taken the touch, and some do that to scroll even after it has gone sideways.
 fn cancel(event: PointerEvent) {
   @pointers.cancel(event)
-  if @touch.take() is some(held) and held.is_turning {
-    @free_turn = held.turn
-    workshop.read_from(held.side)
-  }
+  pose = @hand.cancel() else return
+  @free_turn = pose.free_turn
+  workshop.read_from(pose.side)
 }
 
 fn press_key(event: KeyEvent) {
