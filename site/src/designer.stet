@@ -1,8 +1,9 @@
 // The card that's being made, and the controls for its words and its style.
 import ./belongings
-import ./card { Card, SaveButton }
+import ./card { Card }
 import ./collector { Collector }
 import ./design { Arrangement, Bulbs, Line, Paper, longest_line }
+import ./download { SaveButton }
 import ./link { Sent }
 import ./sharing { ShareButton }
 

@@ -2,9 +2,10 @@
 import browser
 import icons { Icon }
 import widgets/toasts
-import ./card { Card, SaveButton }
+import ./card { Card }
 import ./checklist { Checklist }
 import ./collection { Collection }
+import ./download { SaveButton }
 import ./link { Sent }
 
 pub view ShareButton(card: Sent) {

@@ -1,7 +1,7 @@
 // Paints the holiday card.
 import browser
 import random { Rng }
-import ../design { Arrangement, Design }
+import ../design { Arrangement, Bulbs, Design, Paper }
 import ../knot { Knot }
 import ../layout { Circle, height, middle, width }
 import ./bauble
@@ -12,46 +12,53 @@ import ./pen { Color, Lettering, Spot, disc, glow, gold, rgb, stroke, trace, whi
 const words_top = layout.picture_bottom + 10.0
 const serif = `"Iowan Old Style", "Palatino Linotype", Palatino, Georgia, serif`
 
+// All that the card's picture depends on, which leaves out its words.
+pub data Picture { knots: List<Knot>, arrangement: Arrangement, paper: Paper, bulbs: Bulbs }
+
+pub fn Picture.new(knots: [Knot], design: Design) -> Picture {
+  Picture { knots, arrangement: design.arrangement, paper: design.paper, bulbs: design.bulbs }
+}
+
 // Covers the whole card, and leaves bare paper for the words.
-pub fn picture(pen: CanvasRenderingContext2D, knots: [Knot], design: Design) {
+pub fn Picture.paint(self, pen: CanvasRenderingContext2D) {
   var rng = random.new(1224)
-  paper = rgb(design.paper.color)
+  paper = rgb(@paper.color)
   pen.fill_style = paper.css()
   pen.fill_rect(0, 0, width, height)
   glow(pen, Spot { x: middle, y: 850.0 }, 850.0, paper.toward(gold, 0.3), 0.6)
   snow(pen, edit rng)
 
-  circles = layout.baubles(design.arrangement, knots.size)
-  match design.arrangement {
+  match @arrangement {
     :tree => greenery.tree(pen, edit rng)
     :wreath => greenery.wreath(pen, edit rng)
-    :garland => for rope in layout.swags(knots.size) { greenery.swag(pen, edit rng, rope) }
+    :garland => for rope in layout.swags(@knots.size) { greenery.swag(pen, edit rng, rope) }
   }
 
-  baubles(pen, knots, circles, design)
+  @paint_baubles(pen)
   pen.fill_style = paper.css()
   pen.fill_rect(0, words_top, width, height - words_top)
 }
 
-fn baubles(pen: CanvasRenderingContext2D, knots: [Knot], circles: [Circle], design: Design) {
-  colors = lights.colors(design.bulbs)
+fn Picture.paint_baubles(self, pen: CanvasRenderingContext2D) {
+  circles = layout.baubles(@arrangement, @knots.size)
+  colors = lights.colors(@bulbs)
   for i, circle in circles {
     glow(pen, Spot { x: circle.x, y: circle.y }, 1.7 * circle.radius, colors[i % colors.size], 1.0)
   }
 
-  fade_out(pen, rgb(design.paper.color))
+  fade_out(pen, rgb(@paper.color))
   for i, circle in circles {
-    hanger(pen, circle, design.arrangement)
+    hanger(pen, circle, @arrangement)
     bauble.paint(
       pen,
-      knots[i].setting,
+      @knots[i].setting,
       Spot { x: circle.x, y: circle.y },
       circle.radius,
       colors[i % colors.size],
     )
   }
 
-  for i, circle in circles { tag(pen, circle, knots[i].determinant) }
+  for i, circle in circles { tag(pen, circle, @knots[i].determinant) }
 }
 
 // The words go on bare paper, so the light has to die away above them.
@@ -70,6 +77,10 @@ pub fn words(pen: CanvasRenderingContext2D, knot_count: Size, design: Design) {
   line(pen, design.greeting, if is_signed { 1800.0 } else { 1840.0 }, 132.0, gold)
   line(pen, design.signature, 1918.0, 58.0, white)
   line(pen, footnote(knot_count), 2010.0, 32.0, gold.toward(white, 0.5))
+}
+
+// It goes on last, over any letter that reaches it.
+pub fn border(pen: CanvasRenderingContext2D) {
   pen.begin_path()
   pen.rect(36, 36, width - 72.0, height - 72.0)
   stroke(pen, 4.0, gold.css())
