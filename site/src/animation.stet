@@ -1,13 +1,16 @@
 // Paints the stage frame by frame, as it follows the dials and the viewer's hand.
 import browser
 import ./flat { Flat }
+import ./graphics
 import ./paint/stage as picture { Shot }
 import ./scene { Scene, sway }
 import ./turning
 import ./workshop
 
 var is_on_screen = true
-var is_wiped = false
+
+// What's on the canvas.
+var painted: Shot? = none
 
 live goal = Scene {
   ..Scene(workshop.setting, turning.turn),
@@ -26,10 +29,10 @@ pub fn run(canvas: HTMLCanvasElement) {
   IntersectionObserver(entries => @is_on_screen = entries.last()?.is_intersecting else true)
     .observe(canvas)
 
-  // When the browser's graphics restart, it gives each canvas back empty.
-  canvas.on_contextrestored(_ => @is_wiped = true)
+  @painted = none
+  graphics.repaint_when_wiped(canvas, () => if @painted is some(shot) { picture.paint(pen, shot) })
 
-  var scene = copy @goal, painted: Shot? = none
+  var scene = copy @goal
   var last_frame = await Window.next_frame()
   loop {
     now = await Window.next_frame()
@@ -43,10 +46,9 @@ pub fn run(canvas: HTMLCanvasElement) {
       seconds: if @flat is none and not prefers_stillness() { now / 1000.0 } else { 0.0 },
     }
 
-    if @is_wiped or (@is_on_screen and not (painted is some(last) and last == shot)) {
+    if @is_on_screen and not (@painted is some(last) and last == shot) {
       picture.paint(pen, shot)
-      painted = shot
-      @is_wiped = false
+      @painted = shot
     }
   }
 }

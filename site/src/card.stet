@@ -1,6 +1,7 @@
 // The holiday card, on its canvas.
 import browser
 import ./design { Design }
+import ./graphics
 import ./knot { Knot }
 import ./layout
 import ./paint/card as painting { Picture }
@@ -9,27 +10,40 @@ pub view Card(knots: List<Knot>, design: Design) {
   // The picture without the words. It's slow to paint, and they can reach any part of it.
   var backdrop = blank_canvas()
 
-  // How often the browser has given a canvas back empty, as it does when its graphics restart.
-  var wipes = 0
+  // What's on the backdrop.
+  var painted: Picture? = none
 
-  // What's on the backdrop, and how many wipes there had been when it was painted.
-  var painted: Picture? = none, painted_after = 0
-
-  task paint {
-    restart on knots, design, @wipes
-
-    await next_draw()
-    pen = canvas()?.get_context("2d") else return
-    backdrop_pen = @backdrop.get_context("2d") else return
+  fn paint_backdrop() {
+    pen = @backdrop.get_context("2d") else return
     picture = Picture(knots, design)
-    if @painted != picture or @painted_after != @wipes { picture.paint(backdrop_pen) }
+    picture.paint(pen)
+    @painted = picture
+  }
 
-    // If the backdrop has been lost, the card mustn't keep an older picture.
+  fn paint_card() {
+    pen = canvas()?.get_context("2d") else return
+
+    // If the backdrop has been lost, the card mustn't go on showing an older picture.
     pen.clear_rect(0, 0, layout.width, layout.height)
     pen.draw_image(@backdrop, 0, 0)
     painting.words(pen, knots.size, design)
     painting.border(pen)
-    (@painted, @painted_after) = (picture, @wipes)
+  }
+
+  fn guard_against_wipes(shown: HTMLCanvasElement) {
+    graphics.repaint_when_wiped(shown, () => paint_card())
+    graphics.repaint_when_wiped(@backdrop, () => {
+      paint_backdrop()
+      paint_card()
+    })
+  }
+
+  task follow_changes {
+    restart on knots, design
+
+    await next_draw()
+    if @painted != Picture(knots, design) { paint_backdrop() }
+    paint_card()
   }
 
   <canvas
@@ -39,7 +53,7 @@ pub view Card(knots: List<Knot>, design: Design) {
     height={layout.height}
     role="img"
     aria-label={describe(knots, design)}
-    on.mount={for it in [element, @backdrop] { it.on_contextrestored(_ => @wipes += 1) }}
+    on.mount={guard_against_wipes(element)}
   ></canvas>
 }
 

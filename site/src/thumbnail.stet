@@ -1,5 +1,6 @@
 // A small picture of a knot, for the card's list, the album and a friend's list.
 import browser
+import ./graphics
 import ./knot { Knot }
 import ./paint/bauble
 import ./paint/pen { Color, Spot, gold }
@@ -12,13 +13,13 @@ pub view Thumbnail(knot: Knot, color: Color = gold) {
     width={size}
     height={size}
     aria-hidden="true"
-    on.mount={keep_painted(element, knot, color)}
+    on.mount={show(element, knot, color)}
   ></canvas>
 }
 
-fn keep_painted(canvas: HTMLCanvasElement, knot: Knot, color: Color) {
+fn show(canvas: HTMLCanvasElement, knot: Knot, color: Color) {
   paint(canvas, knot, color)
-  canvas.on_contextrestored(_ => paint(canvas, knot, color))
+  graphics.repaint_when_wiped(canvas, () => paint(canvas, knot, color))
 }
 
 fn paint(canvas: HTMLCanvasElement, knot: Knot, color: Color) {
