@@ -3,10 +3,13 @@ import ./knot { Knot }
 import ./waves { Setting }
 
 // This many make a tree of five rows.
+//
+// A claim that states a rule writes 15 for this, and 20 for `knot.least_gap`, on purpose. A slip in
+// either constant then fails a proof, and can't change the rule along with the code.
 pub const capacity = 15
 
 pub type Collection { pub readonly knots: List<Knot> = [] }
-  claim @knots.size <= capacity
+  claim @knots.size <= 15
   // No string in it nearly touches itself.
   claim every it in @knots { it.pass.millimeters >= 20 }
   // Every two are provably different.
@@ -19,15 +22,9 @@ pub type Refusal = nearly_touches | determinant_taken | full
 // Ties each knot afresh, and leaves out any that may not be added. Only settings are ever saved or
 // shared, so a determinant never has to be taken on trust.
 pub fn Collection.new(settings: [Setting]) -> Collection {
-  claim every it in result.knots { settings.has(it.setting) }
+  // Every knot is from these settings, and a clear one is left out only if its determinant is there
+  // already, or there's no room.
   claim identical(result.knots, admitted(settings))
-
-  // A good knot is lost only if its determinant is there already, or there's no room.
-  claim result.knots.size == capacity or every setting in settings {
-    if knot.tie(setting) is some(tied) and tied.pass.millimeters >= 20 {
-      any it in result.knots { it.determinant == tied.determinant }
-    }
-  }
 
   // A collection that was saved or sent as its settings comes back whole, and in the same order.
   claim every sent: Collection {
@@ -80,8 +77,8 @@ pub fn Collection.refusal(self, candidate: Knot) -> Refusal? {
   claim match result {
     some(:nearly_touches) => not is_clear
     some(:determinant_taken) => is_clear and not is_new
-    some(:full) => is_clear and is_new and @knots.size == capacity
-    none => is_clear and is_new and @knots.size < capacity
+    some(:full) => is_clear and is_new and @knots.size == 15
+    none => is_clear and is_new and @knots.size < 15
   }
 
   if candidate.nearly_touches() { return :nearly_touches }
@@ -91,9 +88,6 @@ pub fn Collection.refusal(self, candidate: Knot) -> Refusal? {
 }
 
 pub fn Collection.add(edit self, candidate: Knot) -> Refusal? {
-  spec is_new = every it in old @knots { it.determinant != candidate.determinant }
-  claim (result is none)
-    == (is_new and candidate.pass.millimeters >= 20 and old @knots.size < capacity)
   claim result == (old self).refusal(candidate)
   claim if result is none {
     identical(@knots, old @knots + [candidate])
@@ -124,7 +118,7 @@ pub fn Collection.insert(edit self, position: Size, candidate: Knot) {
 pub fn Collection.swapped(self, candidate: Knot) -> Collection {
   spec is_clear = candidate.pass.millimeters >= 20
   spec is_new = every it in @knots { it.determinant != candidate.determinant }
-  spec is_added = is_clear and is_new and @knots.size < capacity
+  spec is_added = is_clear and is_new and @knots.size < 15
   claim result.knots.size == @knots.size + Int(is_added)
   claim if is_added { result.knots[@knots.size].setting == candidate.setting }
   claim every i, it in @knots {

@@ -4,7 +4,8 @@ import ./crossings
 import ./diagram
 import ./waves { Setting }
 
-// With a smaller gap than this, in millimeters, the string nearly touches itself.
+// With a smaller gap than this, in millimeters, the string nearly touches itself. Claims write the
+// number itself, for the reason that's given at `collection.capacity`.
 pub const least_gap = 20
 
 // A string that doesn't touch itself. Its figures always belong to its setting.

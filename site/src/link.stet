@@ -28,7 +28,7 @@ pub fn write(card: Sent) -> Text {
 
 // Returns none for text that has been cut short, or isn't a card.
 pub fn parse(text: Str) -> Sent? {
-  claim if result is some(card) { card.settings.size <= collection.capacity }
+  claim if result is some(card) { card.settings.size <= 15 }
 
   wire =
     try json.try_decode<Wire>(try (try codec.from_base64_exact(text, codec.base64_url_safe)).utf8())
@@ -45,6 +45,6 @@ pub fn parse(text: Str) -> Sent? {
 }
 
 pub proof fn reads_back(card: Sent) {
-  require card.settings.size <= collection.capacity
+  require card.settings.size <= 15
   claim parse(write(card)) == card
 }

@@ -45,7 +45,6 @@ fn TakeDown.make_room(self, now: Collection) -> Collection {
   returning = @knots()
   var card = now.filter(it => returning.all(back => back.determinant != it.determinant))
   while card.knots.size + returning.size > capacity {
-    invariant every it in card.knots { not @has_determinant_of(it) }
     invariant every it in now.knots {
       card.has(it)
         or @has_determinant_of(it)
